@@ -1,0 +1,91 @@
+// The shape of a bed. It's a triangle that stands on its tip, with the founders in row 0, and each
+// row has one plant fewer than the row above it.
+import ./genes { Gene }
+
+pub const most_rows = 7
+
+pub type Rows = Int where 2 <= it <= most_rows
+pub type Position = Int where 0 <= it < most_rows
+
+// Where a plant grows. `place` counts from the left end of its row.
+pub data Spot { row: Position, place: Position }
+
+pub fn Spot.is_in(self, rows: Rows) -> Bool { @row + @place < rows }
+
+// The spots of a bed, in reading order.
+pub fn spots(rows: Rows) -> List<Spot> {
+  claim every spot: Spot { result.has(spot) == spot.is_in(rows) }
+
+  var found = List<Spot>()
+  for row in 0..rows {
+    for place in 0..rows - row { found.push(Spot { row, place }) }
+  }
+
+  found
+}
+
+// The two plants above this one, from left to right. A founder has none.
+pub fn Spot.parents(self) -> (Spot, Spot)? {
+  row = try Position.of(@row - 1)
+  next_place = try Position.of(@place + 1)
+  (Spot { row, place: @place }, Spot { row, place: next_place })
+}
+
+pub type Direction = across | down_right | down_left
+
+// A straight line of plants, from one edge of the bed to another. The lines across are numbered
+// from the top, and a slanting line has the number of the founder that it starts from.
+pub data Line { direction: Direction, number: Position }
+
+pub fn Line.passes(self, spot: Spot) -> Bool {
+  match @direction {
+    :across => spot.row == @number
+    :down_right => spot.place == @number
+    :down_left => spot.row + spot.place == @number
+  }
+}
+
+pub fn Line.spots(self, rows: Rows) -> List<Spot> { spots(rows).filter(spot => @passes(spot)) }
+
+// The lines that have two plants or more. A count of a single plant would give it away.
+pub fn lines(rows: Rows) -> List<Line> {
+  var found = List<Line>()
+  for direction in Direction.all {
+    for number in 0..rows { found.push(Line { direction, number }) }
+  }
+
+  found.filter(line => line.spots(rows).size >= 2)
+}
+
+// One gene of one plant, which is where a pair goes.
+pub data Site { spot: Spot, gene: Gene }
+
+pub fn sites(rows: Rows) -> List<Site> {
+  claim every site: Site { result.has(site) == site.spot.is_in(rows) }
+
+  sites_at(spots(rows), Gene.all)
+}
+
+pub fn sites_at(places: [Spot], genes: [Gene]) -> List<Site> {
+  claim every site: Site { result.has(site) == (places.has(site.spot) and genes.has(site.gene)) }
+
+  var found = List<Site>()
+  for spot in places {
+    for gene in genes { found.push(Site { spot, gene }) }
+  }
+
+  found
+}
+
+const chart_size = most_rows * most_rows * 2
+
+// A value for each site of a bed of any size.
+pub type Chart<T> { cells: [T; chart_size] }
+
+pub fn Chart.filled<T: Copy>(value: T) -> Chart<T> { Chart { cells: [value; chart_size] } }
+
+pub fn Chart.at(self, site: Site) -> read T { @cells[site.index()] }
+
+pub fn Chart.set(edit self, site: Site, take value: T) { @cells[site.index()] = value }
+
+fn Site.index(self) -> Int { (@spot.row * most_rows + @spot.place) * 2 + Int(@gene) }

@@ -1,0 +1,25 @@
+fn pairs_of(places: [Spot]) -> List<(Int, Int)> { places.map(spot => (spot.row, spot.place)) }
+
+test "a bed narrows by one plant in each row" {
+  expect pairs_of(spots(3)) == [(0, 0), (0, 1), (0, 2), (1, 0), (1, 1), (2, 0)]
+  expect spots(7).size == 28 and sites(7).size == 56
+}
+
+test "a plant's parents are the two above it" {
+  expect Spot { row: 0, place: 1 }.parents() is none
+  expect Spot { row: 2, place: 1 }.parents()
+    == (Spot { row: 1, place: 1 }, Spot { row: 1, place: 2 })
+}
+
+test "lines run from edge to edge in three directions" {
+  expect pairs_of(Line { direction: :across, number: 1 }.spots(4)) == [(1, 0), (1, 1), (1, 2)]
+  expect pairs_of(Line { direction: :down_right, number: 1 }.spots(4)) == [(0, 1), (1, 1), (2, 1)]
+  expect pairs_of(Line { direction: :down_left, number: 2 }.spots(4)) == [(0, 2), (1, 1), (2, 0)]
+  expect lines(4).size == 9
+}
+
+test "setting one site of a chart leaves the others alone" (site: Site, other: Site) {
+  var chart = Chart.filled(0)
+  chart.set(site, 1)
+  expect chart.at(other) == if other == site { 1 } else { 0 }
+}
