@@ -60,6 +60,12 @@ pub fn lines(rows: Rows) -> List<Line> {
 // One gene of one plant, which is where a pair goes.
 pub data Site { spot: Spot, gene: Gene }
 
+// The same gene in the plant's two parents.
+pub fn Site.parents(self) -> (Site, Site)? {
+  (left, right) = try @spot.parents()
+  (Site { spot: left, gene: @gene }, Site { spot: right, gene: @gene })
+}
+
 pub fn sites(rows: Rows) -> List<Site> {
   claim every site: Site { result.has(site) == site.spot.is_in(rows) }
 
@@ -67,7 +73,9 @@ pub fn sites(rows: Rows) -> List<Site> {
 }
 
 pub fn sites_at(places: [Spot], genes: [Gene]) -> List<Site> {
-  claim every site: Site { result.has(site) == (places.has(site.spot) and genes.has(site.gene)) }
+  claim every site: Site {
+    result.has(site) == (places.has(site.spot) and genes.has(site.gene))
+  }
 
   var found = List<Site>()
   for spot in places {

@@ -1,0 +1,78 @@
+// What the player is told about a bed, and what it means for a garden to fit that.
+import ./bed { Chart, Line, Rows, Site, Spot }
+import ./genes { Allele, Gene, can_bear }
+import ./notes { Garden, Note, Notes, agrees }
+
+// A plant that's in flower, and which copy of each gene shows in it.
+pub data Flower { spot: Spot, color: Allele, height: Allele }
+
+pub fn Flower.look(self, gene: Gene) -> Allele {
+  match gene {
+    :color => @color
+    :height => @height
+  }
+}
+
+// Whose weak copies a count adds up.
+pub type Counted = color | height | both
+
+pub fn Counted.genes(self) -> List<Gene> {
+  match self {
+    :color => [:color]
+    :height => [:height]
+    :both => [:color, :height]
+  }
+}
+
+// The number of weak copies along a line.
+pub data Count { line: Line, counted: Counted, weak: Int }
+
+pub fn Count.sites(self, rows: Rows) -> List<Site> {
+  bed.sites_at(@line.spots(rows), @counted.genes())
+}
+
+pub data Clues { rows: Rows, flowers: List<Flower> = [], counts: List<Count> = [] }
+
+// The rules of the puzzle, all in one place. The solver's claims are stated in terms of this.
+pub spec fn fits(clues: Clues, garden: Garden) -> Bool {
+  is_pedigree(clues.rows, garden)
+    and shows(clues.flowers, garden)
+    and every count in clues.counts { weak_copies(count.sites(clues.rows), garden) == count.weak }
+}
+
+// Every plant below the founders could be the offspring of the two above it.
+pub spec fn is_pedigree(rows: Rows, garden: Garden) -> Bool {
+  every site: Site {
+    if site.spot.is_in(rows) and site.parents() is some((left, right)) {
+      can_bear(garden.at(left), garden.at(right), garden.at(site))
+    }
+  }
+}
+
+pub spec fn shows(flowers: [Flower], garden: Garden) -> Bool {
+  every flower in flowers {
+    every gene: Gene {
+      garden.at(Site { spot: flower.spot, gene }).look() == flower.look(gene)
+    }
+  }
+}
+
+pub fn weak_copies(sites: [Site], garden: Garden) -> Int { sites.sum(site => garden.at(site).weak) }
+
+// What the flowers give away before any deduction.
+pub fn Clues.given(self) -> Notes {
+  claim every garden: Garden {
+    if shows(@flowers, garden) { agrees(result, garden) }
+  }
+
+  var given = Chart.filled(Note.blank)
+  for flower in @flowers {
+    for gene in Gene.all {
+      given.set(Site { spot: flower.spot, gene }, Note.of_look(flower.look(gene)))
+    }
+  }
+
+  given
+}
+
+pub fn Clues.is_in_flower(self, spot: Spot) -> Bool { @flowers.any(flower => flower.spot == spot) }

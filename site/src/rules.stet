@@ -1,0 +1,201 @@
+// The clues and the pedigree, taken apart into rules that are small enough to reason about one at a
+// time. A rule can say that some notes break it, and what else must be true if they don't.
+import ./bed { Site }
+import ./clues { Clues, Count, fits, weak_copies }
+import ./genes { Pair, can_bear }
+import ./notes { Garden, Note, Notes, agrees }
+
+// One gene's way from two parents to their offspring.
+pub data Cross { left: Site, right: Site, offspring: Site }
+
+// A count, with the sites that it adds up.
+pub data Tally { count: Count, sites: List<Site> }
+
+pub type Rule = cross(Cross) | tally(Tally)
+
+// A note that says more about a site than was known.
+pub data Finding { site: Site, note: Note }
+
+pub spec fn obeys(garden: Garden, rule: Rule) -> Bool {
+  match rule {
+    :cross(cross) =>
+      can_bear(garden.at(cross.left), garden.at(cross.right), garden.at(cross.offspring))
+    :tally(tally) => weak_copies(tally.sites, garden) == tally.count.weak
+  }
+}
+
+pub spec fn obeys_all(garden: Garden, rules: [Rule]) -> Bool {
+  every rule in rules { obeys(garden, rule) }
+}
+
+pub spec fn are_true(findings: [Finding], garden: Garden) -> Bool {
+  every finding in findings { finding.note.allows(garden.at(finding.site)) }
+}
+
+// The crosses come first, since they're the easiest for a person to see.
+pub fn rules_of(clues: Clues) -> List<Rule> {
+  claim every garden: Garden {
+    if fits(clues, garden) { obeys_all(garden, result) }
+  }
+
+  var rules = List<Rule>()
+  for offspring in bed.sites(clues.rows) {
+    if offspring.parents() is some((left, right)) {
+      rules.push(:cross(Cross { left, right, offspring }))
+    }
+  }
+
+  for count in clues.counts {
+    rules.push(:tally(Tally { count, sites: count.sites(clues.rows) }))
+  }
+
+  rules
+}
+
+pub fn Rule.sites(self) -> List<Site> {
+  match self {
+    :cross(cross) => [cross.left, cross.right, cross.offspring]
+    :tally(tally) => tally.sites
+  }
+}
+
+pub fn Rule.is_broken(self, notes: Notes) -> Bool {
+  // There are no false alarms.
+  claim every garden: Garden {
+    if result and agrees(notes, garden) { not obeys(garden, self) }
+  }
+
+  match self {
+    :cross(cross) =>
+      not could_bear(notes.at(cross.left), notes.at(cross.right), notes.at(cross.offspring))
+    :tally(tally) => tally.spare_weak(notes) < 0 or tally.spare_strong(notes) < 0
+  }
+}
+
+// What this rule adds to the notes.
+pub fn Rule.findings(self, notes: Notes) -> List<Finding> {
+  claim every garden: Garden {
+    if obeys(garden, self) and agrees(notes, garden) { are_true(result, garden) }
+  }
+
+  match self {
+    :cross(cross) => cross.findings(notes)
+    :tally(tally) => tally.findings(notes)
+  }
+}
+
+// Whether the open copies could be filled in so that these parents have this offspring.
+fn could_bear(left: Note, right: Note, offspring: Note) -> Bool {
+  claim result == any a in Pair.all, b in Pair.all, child in Pair.all {
+    left.allows(a) and right.allows(b) and offspring.allows(child) and can_bear(a, b, child)
+  }
+
+  handed_down(left, right).merged(offspring) is not none
+}
+
+// A parent whose copies are alike has only one kind to hand down.
+pub table handed_down(left: Note, right: Note) -> Note {
+  :both_strong | :both_strong => :both_strong
+  :both_weak   | :both_weak   => :both_weak
+  :both_strong | :both_weak   => :one_of_each
+  :both_weak   | :both_strong => :one_of_each
+  :both_strong | _            => :one_strong
+  _            | :both_strong => :one_strong
+  :both_weak   | _            => :one_weak
+  _            | :both_weak   => :one_weak
+  _            | _            => :blank
+}
+
+// The copy that a parent must have given, judging by its offspring and the other parent.
+pub table traced_back(offspring: Note, other_parent: Note) -> Note {
+  :both_strong                | _            => :one_strong
+  :both_weak                  | _            => :one_weak
+  :one_strong or :one_of_each | :both_weak   => :one_strong
+  :one_weak or :one_of_each   | :both_strong => :one_weak
+  _                           | _            => :blank
+}
+
+// This looks down first, and up only if that finds nothing, so that its findings share one reason.
+fn Cross.findings(self, notes: Notes) -> List<Finding> {
+  (left, right, offspring) = (notes.at(@left), notes.at(@right), notes.at(@offspring))
+  if finding(notes, @offspring, handed_down(left, right)) is some(found) { return [found] }
+
+  var findings = List<Finding>()
+  if finding(notes, @left, traced_back(offspring, right)) is some(found) { findings.push(found) }
+  if finding(notes, @right, traced_back(offspring, left)) is some(found) { findings.push(found) }
+  findings
+}
+
+pub fn Tally.written_weak(self, notes: Notes) -> Int { @sites.sum(site => notes.at(site).weak) }
+
+// How many of the line's open copies have to be weak.
+pub fn Tally.spare_weak(self, notes: Notes) -> Int { @count.weak - @written_weak(notes) }
+
+// How many of the line's open copies have to be strong.
+pub fn Tally.spare_strong(self, notes: Notes) -> Int {
+  @sites.sum(site => 2 - notes.at(site).strong) - @count.weak
+}
+
+// If a pair has more open copies than there are weak ones to spare, the rest are strong. It's the
+// same the other way round.
+fn Tally.findings(self, notes: Notes) -> List<Finding> {
+  claim every garden: Garden {
+    if obeys(garden, :tally(self)) and agrees(notes, garden) { are_true(result, garden) }
+  }
+
+  (spare_weak, spare_strong) = (@spare_weak(notes), @spare_strong(notes))
+  var findings = List<Finding>()
+  if spare_weak >= 2 and spare_strong >= 2 { return findings }
+
+  for site in @sites {
+    invariant every garden: Garden {
+      if obeys(garden, :tally(self)) and agrees(notes, garden) { are_true(findings, garden) }
+    }
+
+    note = notes.at(site)
+    strong = note.strong + max(note.open() - spare_weak, 0)
+    weak = note.weak + max(note.open() - spare_strong, 0)
+    if Note.with_copies(strong, weak) is some(learned) and learned != note {
+      findings.push(Finding { site, note: learned })
+    }
+  }
+
+  findings
+}
+
+// It's none if `learned` is old news, or contradicts the notes.
+fn finding(notes: Notes, site: Site, learned: Note) -> Finding? {
+  note = try notes.at(site).merged(learned)
+  if note == notes.at(site) { none } else { Finding { site, note } }
+}
+
+// No site hides more weak copies than its line has to spare, nor more strong ones.
+proof fn spares_cover_each_site(rule: Rule, notes: Notes, garden: Garden) {
+  about obeys(garden, rule), agrees(notes, garden)
+
+  require obeys(garden, rule) and agrees(notes, garden)
+
+  claim if rule is :tally(tally) {
+    are_within(tally.sites, notes, garden, tally.spare_weak(notes), tally.spare_strong(notes))
+  }
+
+  if rule is :tally(tally) { sums_cover_each_site(tally.sites, notes, garden) }
+}
+
+proof fn sums_cover_each_site(sites: [Site], notes: Notes, garden: Garden) {
+  require agrees(notes, garden)
+
+  spec hidden_weak = weak_copies(sites, garden) - sites.sum(site => notes.at(site).weak)
+  spec hidden_strong = sites.sum(site => 2 - notes.at(site).strong) - weak_copies(sites, garden)
+  claim are_within(sites, notes, garden, hidden_weak, hidden_strong)
+
+  if sites.size > 0 { sums_cover_each_site(sites[..sites.size - 1], notes, garden) }
+}
+
+// At each site, the notes leave out no more than this many weak copies, and this many strong.
+spec fn are_within(sites: [Site], notes: Notes, garden: Garden, weak: Int, strong: Int) -> Bool {
+  weak >= 0 and strong >= 0 and every site in sites {
+    garden.at(site).weak - notes.at(site).weak <= weak
+      and garden.at(site).strong - notes.at(site).strong <= strong
+  }
+}

@@ -1,0 +1,74 @@
+import ./bed { Chart, Line, Spot }
+
+fn color_at(row: bed.Position, place: bed.Position) -> Site {
+  Site { spot: Spot { row, place }, gene: :color }
+}
+
+// The notes for some sites, written as on the page.
+fn noted(sites: [Site], text: Str) -> Notes {
+  var notes = Chart.filled(Note.blank)
+  for i, word in text.words().list() {
+    note =
+      Note.all.first_where(note => note.spelled(sites[i].gene) == word) else panic("no such note")
+    notes.set(sites[i], note)
+  }
+
+  notes
+}
+
+// The notes on a rule's sites after it's been used once, or "broken".
+fn after(rule: Rule, text: Str) -> Text {
+  var notes = noted(rule.sites(), text)
+  if rule.is_broken(notes) { return "broken" }
+  for found in rule.findings(notes) { notes.set(found.site, found.note) }
+  rule.sites().map(site => notes.at(site).spelled(site.gene)).join(" ")
+}
+
+fn family() -> Rule {
+  :cross(Cross { left: color_at(0, 0), right: color_at(0, 1), offspring: color_at(1, 0) })
+}
+
+fn top_row(counted: clues.Counted, weak: Int) -> Rule {
+  count = Count { line: Line { direction: :across, number: 0 }, counted, weak }
+  :tally(Tally { count, sites: count.sites(3) })
+}
+
+test "a cross reasons down to the offspring" {
+  expect after(family(), "PP pp ??") == "PP pp Pp"
+  expect after(family(), "?? pp P?") == "?? pp Pp"
+  expect after(family(), "PP ?? ??") == "PP ?? P?"
+}
+
+test "a cross reasons up to the parents" {
+  expect after(family(), "P? ?? pp") == "Pp ?p pp"
+  expect after(family(), "PP P? Pp") == "PP Pp Pp"
+  expect after(family(), "?? pp Pp") == "P? pp Pp"
+}
+
+test "what's only likely is never concluded" {
+  for text in ["Pp Pp ??", "Pp Pp P?", "P? P? P?", "?? ?? Pp"] {
+    expect after(family(), text) == text
+  }
+}
+
+test "a cross is broken by a copy that no parent could give" {
+  for text in ["PP ?? pp", "pp pp P?", "PP PP ?p"] { expect after(family(), text) == "broken" }
+}
+
+test "a count fills in what it can" {
+  expect after(top_row(:color, 2), "pp P? ??") == "pp PP PP"
+  expect after(top_row(:color, 5), "pp P? ??") == "pp Pp pp"
+  expect after(top_row(:color, 3), "pp P? ??") == "pp P? P?"
+  expect after(top_row(:color, 4), "pp P? ??") == "pp P? ?p"
+  expect after(top_row(:color, 3), "?? ?? ??") == "?? ?? ??"
+  expect after(top_row(:both, 4), "pp T? P? tt ?? TT") == "pp TT PP tt PP TT"
+}
+
+test "a count is broken by too many weak copies, or too little room for them" {
+  expect after(top_row(:color, 1), "pp ?? ??") == "broken"
+  expect after(top_row(:color, 4), "PP P? ??") == "broken"
+}
+
+test "a bed has a cross for each gene of each plant below the founders" {
+  expect rules_of(Clues { rows: 4 }).size == 12
+}
