@@ -16,19 +16,23 @@ pub fn Flower.look(self, gene: Gene) -> Allele {
 // Whose weak copies a count adds up.
 pub type Counted = color | height | both
 
-pub fn Counted.genes(self) -> List<Gene> {
-  match self {
-    :color => [:color]
-    :height => [:height]
-    :both => [:color, :height]
-  }
+pub table Counted.includes(self, gene: Gene) -> Bool {
+  :color or :both  | :color  => true
+  :height or :both | :height => true
+  _                | _       => false
 }
+
+pub fn Counted.genes(self) -> List<Gene> { Gene.all.filter(gene => @includes(gene)) }
 
 // The number of weak copies along a line.
 pub data Count { line: Line, counted: Counted, weak: Int }
 
 pub fn Count.sites(self, rows: Rows) -> List<Site> {
   bed.sites_at(@line.spots(rows), @counted.genes())
+}
+
+pub fn Count.covers(self, site: Site) -> Bool {
+  @line.passes(site.spot) and @counted.includes(site.gene)
 }
 
 pub data Clues { rows: Rows, flowers: List<Flower> = [], counts: List<Count> = [] }

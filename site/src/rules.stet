@@ -59,6 +59,14 @@ pub fn Rule.sites(self) -> List<Site> {
   }
 }
 
+pub fn Rule.is_about(self, sites: [Site]) -> Bool {
+  match self {
+    :cross(cross) =>
+      sites.any(site => site == cross.left or site == cross.right or site == cross.offspring)
+    :tally(tally) => sites.any(site => tally.count.covers(site))
+  }
+}
+
 pub fn Rule.is_broken(self, notes: Notes) -> Bool {
   // There are no false alarms.
   claim every garden: Garden {

@@ -1,35 +1,19 @@
-import ./bed { Chart, Line, Spot }
-
-fn color_at(row: bed.Position, place: bed.Position) -> Site {
-  Site { spot: Spot { row, place }, gene: :color }
-}
-
-// The notes for some sites, written as on the page.
-fn noted(sites: [Site], text: Str) -> Notes {
-  var notes = Chart.filled(Note.blank)
-  for i, word in text.words().list() {
-    note =
-      Note.all.first_where(note => note.spelled(sites[i].gene) == word) else panic("no such note")
-    notes.set(sites[i], note)
-  }
-
-  notes
-}
+import ./sketch { count_of, noted, site_at, spelled }
 
 // The notes on a rule's sites after it's been used once, or "broken".
 fn after(rule: Rule, text: Str) -> Text {
   var notes = noted(rule.sites(), text)
   if rule.is_broken(notes) { return "broken" }
   for found in rule.findings(notes) { notes.set(found.site, found.note) }
-  rule.sites().map(site => notes.at(site).spelled(site.gene)).join(" ")
+  spelled(rule.sites(), notes)
 }
 
 fn family() -> Rule {
-  :cross(Cross { left: color_at(0, 0), right: color_at(0, 1), offspring: color_at(1, 0) })
+  :cross(Cross { left: site_at(0, 0), right: site_at(0, 1), offspring: site_at(1, 0) })
 }
 
 fn top_row(counted: clues.Counted, weak: Int) -> Rule {
-  count = Count { line: Line { direction: :across, number: 0 }, counted, weak }
+  count = count_of(:across, 0, counted, weak)
   :tally(Tally { count, sites: count.sites(3) })
 }
 

@@ -1,0 +1,150 @@
+// Solves a bed as a person would, one deduction at a time, and never by guessing.
+import ./bed { Site }
+import ./notes { Garden, Note, Notes, agrees }
+import ./rules { Finding, Rule, are_true, obeys_all }
+
+// How many rules a person is asked to follow from a supposition, before one more is broken.
+const longest_chain = 2
+
+// How hard the solver may think. With `what_if`, it may suppose something and see where that leads.
+pub type Reasoning = direct | what_if
+
+// One use of one rule.
+pub data Step { rule: Rule, findings: List<Finding> }
+
+// Steps that end with a rule being broken.
+pub data Refutation { steps: List<Step>, broken: Rule }
+
+pub type Deduction =
+  | direct(Step)
+  | what_if(supposed: Finding, refutation: Refutation, conclusion: Finding)
+
+pub fn Deduction.findings(self) -> List<Finding> {
+  match self {
+    :direct(step) => step.findings
+    :what_if(_, _, conclusion) => [conclusion]
+  }
+}
+
+// The garden is still a candidate, given these rules and notes.
+pub spec fn is_possible(garden: Garden, rules: [Rule], notes: Notes) -> Bool {
+  obeys_all(garden, rules) and agrees(notes, garden)
+}
+
+pub fn with_findings(take notes: Notes, findings: [Finding]) -> Notes {
+  claim every garden: Garden {
+    if agrees(notes, garden) and are_true(findings, garden) { agrees(result, garden) }
+  }
+
+  var after = notes
+  for finding in findings { after.set(finding.site, finding.note) }
+  after
+}
+
+// Returns the notes with all that can be deduced from them.
+pub fn solve(rules: [Rule], sites: [Site], start: Notes, reasoning: Reasoning) -> Notes {
+  // No garden is ever ruled out for being unlikely.
+  claim every garden: Garden {
+    if is_possible(garden, rules, start) { agrees(result, garden) }
+  }
+
+  var notes = follow_rules(rules, start)
+  while reasoning == :what_if {
+    deduction = shortest_what_if(rules, sites, notes) else break
+    notes = follow_rules(rules, with_findings(notes, deduction.findings()))
+  }
+
+  notes
+}
+
+// The easiest deduction that's left.
+pub fn next_deduction(rules: [Rule], sites: [Site], notes: Notes) -> Deduction? {
+  claim every garden: Garden {
+    if result is some(deduction) and is_possible(garden, rules, notes) {
+      are_true(deduction.findings(), garden)
+    }
+  }
+
+  for rule in rules {
+    findings = rule.findings(notes)
+    if not findings.is_empty() { return :direct(Step { rule, findings }) }
+  }
+
+  shortest_what_if(rules, sites, notes)
+}
+
+// Uses the rules directly, again and again, until none has anything to add.
+fn follow_rules(rules: [Rule], start: Notes) -> Notes {
+  claim every garden: Garden {
+    if is_possible(garden, rules, start) { agrees(result, garden) }
+  }
+
+  var notes = start
+  loop {
+    var has_learned = false
+    for rule in rules {
+      findings = rule.findings(notes)
+      if findings.is_empty() { continue }
+      notes = with_findings(notes, findings)
+      has_learned = true
+    }
+
+    if not has_learned { return notes }
+  }
+}
+
+fn shortest_what_if(rules: [Rule], sites: [Site], notes: Notes) -> Deduction? {
+  claim every garden: Garden {
+    if result is some(deduction) and is_possible(garden, rules, notes) {
+      are_true(deduction.findings(), garden)
+    }
+  }
+
+  for steps in 1..=longest_chain {
+    for site in sites {
+      for (if_so, otherwise) in alternatives(notes.at(site)) {
+        supposed = Finding { site, note: if_so }
+        if refute(rules, with_findings(notes, [supposed]), [site], steps) is some(refutation) {
+          return :what_if(supposed, refutation, Finding { site, note: otherwise })
+        }
+      }
+    }
+  }
+
+  none
+}
+
+// What can be supposed about a pair, each with what's left if that turns out to be impossible.
+fn alternatives(note: Note) -> List<(Note, Note)> {
+  match note {
+    :blank => [(:both_strong, :one_weak), (:both_weak, :one_strong)]
+    :one_strong => [(:both_strong, :one_of_each), (:one_of_each, :both_strong)]
+    :one_weak => [(:both_weak, :one_of_each), (:one_of_each, :both_weak)]
+    :both_strong | :one_of_each | :both_weak => []
+  }
+}
+
+// Looks for a few steps that lead to a broken rule. Only a rule about a changed site can be new.
+fn refute(rules: [Rule], notes: Notes, changed: [Site], steps_left: Int) -> Refutation? {
+  claim if result is not none {
+    every garden: Garden { not is_possible(garden, rules, notes) }
+  }
+
+  nearby = rules.filter(rule => rule.is_about(changed))
+  for rule in nearby {
+    if rule.is_broken(notes) { return Refutation { steps: [], broken: rule } }
+  }
+
+  if steps_left == 0 { return none }
+
+  for rule in nearby {
+    findings = rule.findings(notes)
+    if findings.is_empty() { continue }
+    now_changed = changed + findings.map(finding => finding.site)
+    if refute(rules, with_findings(notes, findings), now_changed, steps_left - 1) is some(rest) {
+      return Refutation { ..rest, steps: [Step { rule, findings }] + rest.steps }
+    }
+  }
+
+  none
+}
