@@ -6,6 +6,12 @@ import ./notes { Garden, Note, Notes, agrees }
 // A plant that's in flower, and which copy of each gene shows in it.
 pub data Flower { spot: Spot, color: Allele, height: Allele }
 
+pub fn Flower.at(spot: Spot, garden: Garden) -> Flower {
+  color = garden.at(Site { spot, gene: :color }).look()
+  height = garden.at(Site { spot, gene: :height }).look()
+  Flower { spot, color, height }
+}
+
 pub fn Flower.look(self, gene: Gene) -> Allele {
   match gene {
     :color => @color
@@ -80,3 +86,16 @@ pub fn Clues.given(self) -> Notes {
 }
 
 pub fn Clues.is_in_flower(self, spot: Spot) -> Bool { @flowers.any(flower => flower.spot == spot) }
+
+pub fn Clues.are_true_of(self, garden: Garden) -> Bool {
+  claim result == fits(self, garden)
+
+  bed.sites(@rows).all(site => is_inherited(garden, site))
+    and @flowers.all(flower => flower == Flower.at(flower.spot, garden))
+    and @counts.all(count => weak_copies(count.sites(@rows), garden) == count.weak)
+}
+
+fn is_inherited(garden: Garden, site: Site) -> Bool {
+  (left, right) = site.parents() else return true
+  can_bear(garden.at(left), garden.at(right), garden.at(site))
+}
