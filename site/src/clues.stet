@@ -31,7 +31,7 @@ pub table Counted.includes(self, gene: Gene) -> Bool {
 pub fn Counted.genes(self) -> List<Gene> { Gene.all.filter(gene => @includes(gene)) }
 
 // The number of weak copies along a line.
-pub data Count { line: Line, counted: Counted, weak: Int }
+pub data Count { line: Line, counted: Counted, weak: Size }
 
 pub fn Count.sites(self, rows: Rows) -> List<Site> {
   bed.sites_at(@line.spots(rows), @counted.genes())
@@ -61,8 +61,8 @@ pub spec fn is_pedigree(rows: Rows, garden: Garden) -> Bool {
 
 pub spec fn shows(flowers: [Flower], garden: Garden) -> Bool {
   every flower in flowers {
-    every gene: Gene {
-      garden.at(Site { spot: flower.spot, gene }).look() == flower.look(gene)
+    every site: Site {
+      if site.spot == flower.spot { garden.at(site).look() == flower.look(site.gene) }
     }
   }
 }
@@ -75,14 +75,30 @@ pub fn Clues.given(self) -> Notes {
     if shows(@flowers, garden) { agrees(result, garden) }
   }
 
+  // Nothing that they show is left out, unless they contradict each other.
+  claim every garden: Garden {
+    if shows(@flowers, garden) { are_noted(@flowers, result) }
+  }
+
   var given = Chart.filled(Note.blank)
-  for flower in @flowers {
-    for gene in Gene.all {
-      given.set(Site { spot: flower.spot, gene }, Note.of_look(flower.look(gene)))
+  for at, flower in @flowers {
+    invariant every garden: Garden {
+      if shows(@flowers, garden) { are_noted(@flowers[..at], given) }
     }
+
+    given.set(Site { spot: flower.spot, gene: :color }, Note.of_look(flower.color))
+    given.set(Site { spot: flower.spot, gene: :height }, Note.of_look(flower.height))
   }
 
   given
+}
+
+pub spec fn are_noted(flowers: [Flower], notes: Notes) -> Bool {
+  every flower in flowers {
+    every site: Site {
+      if site.spot == flower.spot { notes.at(site) == Note.of_look(flower.look(site.gene)) }
+    }
+  }
 }
 
 pub fn Clues.is_in_flower(self, spot: Spot) -> Bool { @flowers.any(flower => flower.spot == spot) }

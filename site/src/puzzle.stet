@@ -1,9 +1,9 @@
 // A set of clues that has exactly one answer. Only this file can make one.
 import ./bed { Rows, Site }
 import ./clues { Clues, fits }
-import ./notes { Garden, Notes }
-import ./rules { Rule, obeys_all, rules_of }
-import ./solver { Reasoning }
+import ./notes { Garden, Notes, agrees }
+import ./rules { Rule, are_in_bed, obeys, rules_of }
+import ./solver { Reasoning, is_possible }
 
 pub type Puzzle {
   pub readonly clues: Clues,
@@ -15,7 +15,9 @@ pub type Puzzle {
   claim every garden: Garden {
     if fits(@clues, garden) { are_alike(@clues.rows, garden, @answer) }
   }
-  claim @rules == rules_of(@clues) and @given == @clues.given()
+  // The rules and the given notes say all that the clues do, and no more.
+  claim every garden: Garden { fits(@clues, garden) == is_possible(garden, @rules, @given) }
+  claim are_in_bed(@rules, @clues.rows)
 
 pub spec fn are_alike(rows: Rows, a: Garden, b: Garden) -> Bool {
   every site: Site {
@@ -31,5 +33,43 @@ pub fn Puzzle.checked(clues: Clues, answer: Garden, reasoning: Reasoning) -> Puz
   (rules, sites, given) = (rules_of(clues), bed.sites(clues.rows), clues.given())
   deduced = solver.solve(rules, sites, given, reasoning)
   if not sites.all(site => deduced.at(site).pair == answer.at(site)) { return none }
+
   Puzzle { clues, rules, given, answer }
+}
+
+// Notes that fill the bed and break no rule describe a garden that fits, and only one does.
+pub proof fn is_the_answer(puzzle: Puzzle, notes: Notes) {
+  require every site: Site {
+    if site.spot.is_in(puzzle.clues.rows) {
+      notes.at(site).is_settled() and notes.at(site).includes(puzzle.given.at(site))
+    } else {
+      notes.at(site) == puzzle.given.at(site)
+    }
+  }
+
+  require every rule in puzzle.rules { not rule.is_broken(notes) }
+  claim agrees(notes, puzzle.answer)
+
+  garden = overwritten(puzzle.answer, notes, bed.sites(puzzle.clues.rows))
+  prove agrees(notes, garden) and agrees(puzzle.given, garden)
+  prove every rule in puzzle.rules { obeys(garden, rule) } by {
+    rules.unbroken_is_obeyed(rule, notes, garden)
+  }
+
+  prove fits(puzzle.clues, garden)
+}
+
+// The garden, with the pairs that the notes have settled at these sites in place of its own.
+fn overwritten(take garden: Garden, notes: Notes, sites: [Site]) -> Garden {
+  claim every site: Site {
+    result.at(site)
+      == if sites.has(site) and notes.at(site).pair is some(pair) { pair } else { garden.at(site) }
+  }
+
+  var after = garden
+  for site in sites {
+    if notes.at(site).pair is some(pair) { after.set(site, pair) }
+  }
+
+  after
 }

@@ -1,7 +1,7 @@
 // The clues and the pedigree, taken apart into rules that are small enough to reason about one at a
 // time. A rule can say that some notes break it, and what else must be true if they don't.
-import ./bed { Site }
-import ./clues { Clues, Count, fits, weak_copies }
+import ./bed { Rows, Site }
+import ./clues { Clues, Count, fits, is_pedigree, shows, weak_copies }
 import ./genes { Pair, can_bear }
 import ./notes { Garden, Note, Notes, agrees }
 
@@ -28,6 +28,12 @@ pub spec fn obeys_all(garden: Garden, rules: [Rule]) -> Bool {
   every rule in rules { obeys(garden, rule) }
 }
 
+pub spec fn are_in_bed(rules: [Rule], rows: Rows) -> Bool {
+  every rule in rules {
+    every site in rule.sites() { site.spot.is_in(rows) }
+  }
+}
+
 pub spec fn are_true(findings: [Finding], garden: Garden) -> Bool {
   every finding in findings { finding.note.allows(garden.at(finding.site)) }
 }
@@ -35,21 +41,37 @@ pub spec fn are_true(findings: [Finding], garden: Garden) -> Bool {
 // The crosses come first, since they're the easiest for a person to see.
 pub fn rules_of(clues: Clues) -> List<Rule> {
   claim every garden: Garden {
-    if fits(clues, garden) { obeys_all(garden, result) }
+    fits(clues, garden) == (shows(clues.flowers, garden) and obeys_all(garden, result))
   }
 
-  var rules = List<Rule>()
-  for offspring in bed.sites(clues.rows) {
+  claim are_in_bed(result, clues.rows)
+
+  crosses(clues.rows) + tallies(clues)
+}
+
+fn crosses(rows: Rows) -> List<Rule> {
+  claim every garden: Garden { is_pedigree(rows, garden) == obeys_all(garden, result) }
+  claim are_in_bed(result, rows)
+
+  var found = List<Rule>()
+  sites = bed.sites(rows)
+  for at, offspring in sites {
+    invariant every site in sites[..at] {
+      if site.parents() is some((left, right)) {
+        found.has(:cross(Cross { left, right, offspring: site }))
+      }
+    }
+
     if offspring.parents() is some((left, right)) {
-      rules.push(:cross(Cross { left, right, offspring }))
+      found.push(:cross(Cross { left, right, offspring }))
     }
   }
 
-  for count in clues.counts {
-    rules.push(:tally(Tally { count, sites: count.sites(clues.rows) }))
-  }
+  found
+}
 
-  rules
+fn tallies(clues: Clues) -> List<Rule> {
+  clues.counts.map(count => Rule.tally(Tally { count, sites: count.sites(clues.rows) }))
 }
 
 pub fn Rule.sites(self) -> List<Site> {
@@ -71,6 +93,14 @@ pub fn Rule.is_broken(self, notes: Notes) -> Bool {
   // There are no false alarms.
   claim every garden: Garden {
     if result and agrees(notes, garden) { not obeys(garden, self) }
+  }
+
+  // Once the rule's sites are all settled, nothing is missed.
+  spec is_settled = every site in @sites() { notes.at(site).is_settled() }
+  claim every garden: Garden {
+    if is_settled and agrees(notes, garden) and not result { obeys(garden, self) }
+  } by {
+    if is_settled and agrees(notes, garden) { settled_sums(@sites(), notes, garden) }
   }
 
   match self {
@@ -206,4 +236,16 @@ spec fn are_within(sites: [Site], notes: Notes, garden: Garden, weak: Int, stron
     garden.at(site).weak - notes.at(site).weak <= weak
       and garden.at(site).strong - notes.at(site).strong <= strong
   }
+}
+
+proof fn settled_sums(sites: [Site], notes: Notes, garden: Garden) {
+  require agrees(notes, garden) and every site in sites { notes.at(site).is_settled() }
+  claim sites.sum(site => notes.at(site).weak) == weak_copies(sites, garden)
+  claim sites.sum(site => 2 - notes.at(site).strong) == weak_copies(sites, garden)
+}
+
+pub proof fn unbroken_is_obeyed(rule: Rule, notes: Notes, garden: Garden) {
+  require every site in rule.sites() { notes.at(site).is_settled() }
+  require agrees(notes, garden) and not rule.is_broken(notes)
+  claim obeys(garden, rule)
 }

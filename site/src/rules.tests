@@ -12,7 +12,7 @@ fn family() -> Rule {
   :cross(Cross { left: site_at(0, 0), right: site_at(0, 1), offspring: site_at(1, 0) })
 }
 
-fn top_row(counted: clues.Counted, weak: Int) -> Rule {
+fn top_row(counted: clues.Counted, weak: Size) -> Rule {
   count = count_of(:across, 0, counted, weak)
   :tally(Tally { count, sites: count.sites(3) })
 }

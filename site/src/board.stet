@@ -1,0 +1,76 @@
+// A puzzle with the player's notes on it.
+import ./bed { Rows, Site, Spot }
+import ./genes { Gene }
+import ./notes { Note, Notes, agrees }
+import ./puzzle { Puzzle }
+import ./rules { Finding, Rule }
+
+pub type Board { pub readonly puzzle: Puzzle, pub readonly notes: Notes }
+  // What the flowers show can't be rubbed out or contradicted.
+  claim every site: Site { @notes.at(site).includes(@puzzle.given.at(site)) }
+  claim every site: Site {
+    site.spot.is_in(@puzzle.clues.rows) or @notes.at(site) == @puzzle.given.at(site)
+  }
+
+// A board with these notes written on it, apart from any that it has to refuse.
+pub fn Board.new(puzzle: Puzzle, written: [Finding] = []) -> Board {
+  var board = Board { puzzle, notes: puzzle.given }
+  for entry in written { board.write(entry.site, entry.note) }
+  board
+}
+
+pub fn Board.rows(self) -> Rows { @puzzle.clues.rows }
+
+pub fn Board.can_write(self, site: Site, note: Note) -> Bool {
+  site.spot.is_in(@rows()) and note.includes(@puzzle.given.at(site))
+}
+
+pub fn Board.write(edit self, site: Site, note: Note) {
+  claim @notes.at(site) == if old @can_write(site, note) { note } else { old @notes.at(site) }
+  claim every other: Site { other == site or @notes.at(other) == old @notes.at(other) }
+
+  if @can_write(site, note) { @notes.set(site, note) }
+}
+
+// The notes that the player has added.
+pub fn Board.written(self) -> List<Finding> {
+  bed.sites(@rows())
+    .filter(site => @notes.at(site) != @puzzle.given.at(site))
+    .map(site => Finding { site, note: @notes.at(site) })
+}
+
+pub fn Board.broken_rules(self) -> List<Rule> {
+  // A player who has made no mistake is never told of one.
+  claim if agrees(@notes, @puzzle.answer) { result.is_empty() }
+
+  @puzzle.rules.filter(rule => rule.is_broken(@notes))
+}
+
+// The answer is never consulted here, so that a bloom can't be used to try out guesses.
+pub type Growth = growing | blooming | wilted
+
+// A plant blooms once both its pairs are settled, and wilts if its parents couldn't have borne it.
+pub fn Board.growth(self, spot: Spot) -> Growth {
+  if @broken_rules().any(rule => rule is :cross(cross) and cross.offspring.spot == spot) {
+    :wilted
+  } else if Gene.all.all(gene => @notes.at(Site { spot, gene }).is_settled()) {
+    :blooming
+  } else {
+    :growing
+  }
+}
+
+pub fn Board.blooms(self) -> Int { bed.spots(@rows()).count(spot => @growth(spot) == :blooming) }
+
+pub fn Board.is_full(self) -> Bool { bed.sites(@rows()).all(site => @notes.at(site).is_settled()) }
+
+// The bed is solved when it's full and breaks no rule, and that can only be the one answer.
+pub fn Board.is_solved(self) -> Bool {
+  claim result == every site: Site {
+    if site.spot.is_in(@rows()) { @notes.at(site).pair == @puzzle.answer.at(site) }
+  }
+
+  if not @is_full() or @puzzle.rules.any(rule => rule.is_broken(@notes)) { return false }
+  proof puzzle.is_the_answer(@puzzle, @notes)
+  true
+}
