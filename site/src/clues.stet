@@ -101,7 +101,17 @@ pub spec fn are_noted(flowers: [Flower], notes: Notes) -> Bool {
   }
 }
 
-pub fn Clues.is_in_flower(self, spot: Spot) -> Bool { @flowers.any(flower => flower.spot == spot) }
+pub fn Clues.flower_at(self, spot: Spot) -> Flower? {
+  @flowers.first_where(flower => flower.spot == spot)
+}
+
+pub fn Clues.counts_on(self, line: Line) -> List<Count> {
+  @counts.filter(count => count.line == line).sorted_by(count => Int(count.counted))
+}
+
+pub fn Clues.counted_lines(self) -> List<Line> {
+  bed.lines(@rows).filter(line => not @counts_on(line).is_empty())
+}
 
 pub fn Clues.are_true_of(self, garden: Garden) -> Bool {
   claim result == fits(self, garden)

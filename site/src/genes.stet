@@ -1,13 +1,24 @@
 // How one gene passes from two parents to their offspring, and how it shows.
 
-// `strong_look` is what a plant with a strong copy looks like, and `weak_look` one with none.
-pub table Gene | strong_letter: Str | weak_letter: Str | strong_look: Str | weak_look: Str {
-  color        | "P"                | "p"              | "purple"         | "white"
-  height       | "T"                | "t"              | "tall"           | "short"
-}
+pub type Gene = color | height
 
 // One copy of a gene.
 pub type Allele = strong | weak
+
+pub table Gene.letter(self, allele: Allele) -> Str {
+  :color  | :strong => "P"
+  :color  | :weak   => "p"
+  :height | :strong => "T"
+  :height | :weak   => "t"
+}
+
+// What a plant looks like when this is the copy that shows.
+pub table Gene.look_name(self, look: Allele) -> Str {
+  :color  | :strong => "purple"
+  :color  | :weak   => "white"
+  :height | :strong => "tall"
+  :height | :weak   => "short"
+}
 
 // A plant's two copies of a gene. A pair only counts them, so it has no order that could matter.
 pub table Pair | strong: Int | weak: Int {

@@ -70,7 +70,7 @@ pub fn Note.look(self) -> Allele? {
 
 // Such as "Pp", or "T?" when one copy is still open.
 pub fn Note.spelled(self, gene: Gene) -> Text {
-  gene.strong_letter.repeat(@strong) + "?".repeat(@open()) + gene.weak_letter.repeat(@weak)
+  gene.letter(:strong).repeat(@strong) + "?".repeat(@open()) + gene.letter(:weak).repeat(@weak)
 }
 
 // Whether every note is true of this garden.

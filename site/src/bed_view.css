@@ -1,0 +1,14 @@
+.bed { display: block; width: 100%; height: 100%; user-select: none; overflow: visible; }
+
+.edging { fill: none; stroke: var(--mortar); stroke-width: 26; }
+.bricks { fill: none; stroke: var(--brick); stroke-width: 22; stroke-dasharray: 34 3; }
+.soil { fill: var(--soil); stroke: #0004; stroke-width: 3; }
+.runners { fill: none; stroke: #b5d98a; stroke-opacity: 0.24; stroke-width: 3; stroke-linecap: round; }
+
+.tray { fill: var(--pod-shell); }
+.name { fill: #cbb296; font: 600 13px var(--font-sans); text-anchor: middle; }
+
+.twine { stroke: #ecd9a8; stroke-opacity: 0.3; stroke-width: 2; stroke-dasharray: 2 7; stroke-linecap: round; }
+.arrow { fill: var(--tag); stroke: var(--tag-edge); stroke-width: 1.5; stroke-linejoin: round; }
+.tag rect { fill: var(--tag); stroke: var(--tag-edge); stroke-width: 1.5; }
+.tag > text { fill: #33261a; font: 700 22px var(--font-heading); font-variant-numeric: lining-nums; text-anchor: middle; }

@@ -1,0 +1,44 @@
+// How the page names plants, lines and counts.
+import ./bed { Line, Site, Spot }
+import ./board { Board }
+import ./clues { Count, Counted, Flower }
+import ./genes { Allele, Gene }
+
+// Rows have letters and places have numbers, so the first founder is A1.
+pub fn plant_name(spot: Spot) -> Text { "{row_letter(spot.row)}{spot.place + 1}" }
+
+fn row_letter(row: bed.Position) -> Char { Char(u8('A' + row)) }
+
+pub fn line_name(line: Line, rows: bed.Rows) -> Text {
+  if line.direction == :across { return "row {row_letter(line.number)}" }
+  spots = line.spots(rows)
+  "the line from {plant_name(spots[0])} to {plant_name(spots[spots.size - 1])}"
+}
+
+// Such as "3 weak color copies".
+pub fn weak_copies(number: Int, counted: Counted) -> Text {
+  match counted {
+    :color | :height => number.with_noun("weak {counted.name} copy", "weak {counted.name} copies")
+    :both => "{number.with_noun("weak copy", "weak copies")} of the two genes together"
+  }
+}
+
+pub fn count_sentence(count: Count, rows: bed.Rows) -> Text {
+  capitalized("{line_name(count.line, rows)} holds {weak_copies(count.weak, count.counted)}.")
+}
+
+// What the player was shown of a plant.
+pub fn sighting(board: Board, spot: Spot) -> Text {
+  flower = board.puzzle.clues.flower_at(spot) else return "not seen in flower"
+  "seen {Gene.height.look_name(flower.height)} and {Gene.color.look_name(flower.color)}"
+}
+
+// All that the drawing says about a plant, for someone who can't see it.
+pub fn plant_label(board: Board, spot: Spot) -> Text {
+  pairs = Gene.all.map(gene => board.notes.at(Site { spot, gene }).spelled(gene)).join(" ")
+  "{plant_name(spot)}, {sighting(board, spot)}, {pairs}, {board.growth(spot).name}"
+}
+
+pub fn capitalized(text: Str) -> Text {
+  text.first_bytes(1).upper_ascii() + text[min(1, text.size)..]
+}
