@@ -12,6 +12,9 @@
   --soil: light-dark(#503827, #3d2b1f);
   --brick: light-dark(#c47c55, #8a573d);
   --mortar: light-dark(#e9dcc2, #4d4436);
+  --well: light-dark(#efe7d0, #33362c);
+  --chosen: light-dark(#ffe9a3, #5c4d1c);
+  --chosen-edge: light-dark(#a87400, #ffd968);
   --pod-shell: #271a11;
   --tag: #f7e9c2;
   --tag-edge: #86683c;
@@ -23,8 +26,11 @@ body { background: var(--paper); }
 .page > header { padding: 0.6rem 1.25rem; }
 .page h1 { font-size: 1.45rem; }
 
+.page > main { display: grid; grid-template: minmax(0, 1fr) / minmax(0, 1fr) 24rem; }
+.page aside { display: flex; flex-direction: column; gap: 1.1rem; padding: 0.25rem 1.25rem 1.25rem; overflow-y: auto; }
+
 .lawn {
-  height: 100%;
+  min-height: 0;
   padding: 0.75rem;
   background: radial-gradient(ellipse at 50% 40%, var(--lawn) 45%, var(--lawn-shade));
 }

@@ -12,3 +12,13 @@
 .arrow { fill: var(--tag); stroke: var(--tag-edge); stroke-width: 1.5; stroke-linejoin: round; }
 .tag rect { fill: var(--tag); stroke: var(--tag-edge); stroke-width: 1.5; }
 .tag > text { fill: #33261a; font: 700 22px var(--font-heading); font-variant-numeric: lining-nums; text-anchor: middle; }
+.line.lit .twine, .line:hover .twine { stroke-opacity: 0.85; stroke-width: 3; }
+
+.planting { cursor: pointer; outline: none; }
+.plot { fill: #fff; fill-opacity: 0; stroke: #ffd968; stroke-opacity: 0; stroke-width: 3; transition: fill-opacity 0.15s; }
+.planting:hover .plot { fill-opacity: 0.07; }
+.planting[aria-pressed="true"] .plot { fill-opacity: 0.1; stroke-opacity: 1; }
+.planting:focus-visible .plot { stroke-width: 5; }
+
+.glow { opacity: 0; transition: opacity 0.8s; }
+.planting[data-growth="blooming"] .glow { opacity: 1; }

@@ -28,3 +28,10 @@ pub view Pea(gene: Gene, allele: Allele?, x: Int) {
     </text>
   </g>
 }
+
+// A pod by itself, for a button or a line of text.
+pub view PodIcon(gene: Gene, note: Note) {
+  <svg class="pod-icon" viewBox="-28 -15 56 30" role="img" aria-label={note.spelled(gene)}>
+    <Pod gene={gene} note={note}/>
+  </svg>
+}

@@ -1,0 +1,20 @@
+// Steps and questions that the page tests share.
+import test_tabs { BrowserTab, css, role }
+
+// The selector of a plant, given its name on the page, such as "B2".
+pub fn plant(name: Str) -> Text { "#plant-{Int(name[0]) - Int('A')}-{Int(name[1]) - Int('1')}" }
+
+// Selects a plant, and presses the button for each of the pairs, as in "Pp TT".
+pub fn fill(tab: BrowserTab, name: Str, pairs: Str) {
+  tab.click(css(plant(name)))
+  for pair in pairs.words() { tab.click(role(:button, pair)) }
+}
+
+// The pairs that are drawn under a plant.
+pub fn pairs_of(tab: BrowserTab, name: Str) -> Text { pods_in(tab, plant(name)) }
+
+pub fn pods_in(tab: BrowserTab, selector: Str) -> Text {
+  tab.texts(css("{selector} .pod")).map(pod => pod.replace(" ", "")).join(" ")
+}
+
+pub fn text_of(tab: BrowserTab, selector: Str) -> Text { tab.texts(css(selector)).join(" | ") }
