@@ -21,6 +21,7 @@
 }
 
 body { background: var(--paper); }
+h1, h2, h3 { margin: 0; font-family: var(--font-heading); }
 
 .page { display: grid; grid-template-rows: auto minmax(0, 1fr); height: 100dvh; }
 .page > header { padding: 0.6rem 1.25rem; }

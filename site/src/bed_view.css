@@ -10,8 +10,6 @@
 
 .twine { stroke: #ecd9a8; stroke-opacity: 0.3; stroke-width: 2; stroke-dasharray: 2 7; stroke-linecap: round; }
 .arrow { fill: var(--tag); stroke: var(--tag-edge); stroke-width: 1.5; stroke-linejoin: round; }
-.tag rect { fill: var(--tag); stroke: var(--tag-edge); stroke-width: 1.5; }
-.tag > text { fill: #33261a; font: 700 22px var(--font-heading); font-variant-numeric: lining-nums; text-anchor: middle; }
 .line.lit .twine, .line:hover .twine { stroke-opacity: 0.85; stroke-width: 3; }
 
 .planting { cursor: pointer; outline: none; }
@@ -22,3 +20,18 @@
 
 .glow { opacity: 0; transition: opacity 0.8s; }
 .planting[data-growth="blooming"] .glow { opacity: 1; }
+
+.sway { transition: transform 0.6s, filter 0.6s; }
+.planting[data-growth="wilted"] .sway { transform: skewX(-24deg) scaleY(0.8); filter: sepia(0.75) brightness(0.85); }
+.runners.broken, .line.broken .twine { stroke: #ff8a70; stroke-opacity: 1; stroke-width: 4; }
+
+@media (prefers-reduced-motion: no-preference) {
+  .solved .sway { animation: sway 3.2s ease-in-out infinite; }
+}
+
+@keyframes sway {
+  25% { rotate: 4deg; }
+  75% { rotate: -4deg; }
+}
+
+.solved .twine, .solved .planting:not(:focus-visible) .plot { opacity: 0; }

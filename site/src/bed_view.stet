@@ -1,17 +1,23 @@
 // Draws the whole bed: its soil, its plants with their pairs, and the tags on its lines.
 import ./bed { Line, Site, Spot }
+import ./bees { Bees }
 import ./board { Board }
-import ./clues { Count }
-import ./genes { Gene }
 import ./layout
 import ./plant { Plant, Stage }
-import ./pod { Pea, Pod }
+import ./pod { Pod }
+import ./tag { Tag }
 import ./wording
 
 pub view BedView(board: Board, selected: Spot, on.select: Spot) {
   live rows = board.rows()
 
-  <svg class="bed" viewBox={layout.frame(@rows)} role="group" aria-label="The flower bed">
+  <svg
+    class="bed"
+    class.solved={board.is_solved()}
+    viewBox={layout.frame(@rows)}
+    role="group"
+    aria-label="The flower bed"
+  >
     <radialGradient id="glow">
       <stop offset="0" stop-color="#ffe9a3" stop-opacity="0.4"/>
       <stop offset="1" stop-color="#ffe9a3" stop-opacity="0"/>
@@ -20,6 +26,9 @@ pub view BedView(board: Board, selected: Spot, on.select: Spot) {
     <path class="bricks" d={layout.outline(@rows)}/>
     <path class="soil" d={layout.outline(@rows)}/>
     <path class="runners" d={bed.spots(@rows).map(spot => layout.runners(spot)).join("")}/>
+    for spot in bed.spots(@rows) if board.growth(spot) == :wilted key spot {
+      <path class="runners broken" d={layout.runners(spot)}/>
+    }
     for line in board.puzzle.clues.counted_lines() key line {
       <CountedLine board={board} line={line} is_lit={line.passes(selected)}/>
     }
@@ -31,6 +40,7 @@ pub view BedView(board: Board, selected: Spot, on.select: Spot) {
         on.select={on.select(spot)}
       />
     }
+    if board.is_solved() { <Bees rows={@rows}/> }
   </svg>
 }
 
@@ -52,7 +62,9 @@ view Planting(board: Board, spot: Spot, is_selected: Bool, on.select) {
   >
     <rect class="plot" x="-65" y="-95" width="130" height="135" rx="24"/>
     <ellipse class="glow" cy="-34" rx="62" ry="58" fill="url(#glow)"/>
-    <Plant color={@color.look()} height={@height.look()} stage={stage_of(board, spot)}/>
+    <g class="sway" style.animation-delay="{spot.row * 180 + spot.place * 120}ms">
+      <Plant color={@color.look()} height={@height.look()} stage={stage_of(board, spot)}/>
+    </g>
     <text class="name" x="-45" y="-1">{wording.plant_name(spot)}</text>
     <rect class="tray" x="-57" y="5" width="114" height="30" rx="15"/>
     <g transform="translate(-28.5 20)"><Pod gene={:color} note={@color}/></g>
@@ -72,33 +84,25 @@ fn stage_of(board: Board, spot: Spot) -> Stage {
 
 view CountedLine(board: Board, line: Line, is_lit: Bool) {
   live rows = board.rows()
-  live counts = board.puzzle.clues.counts_on(line)
+  live tallies = board.tallies_on(line)
   live at = layout.tag(line, @rows)
-  live label = @counts.map(count => wording.count_sentence(count, @rows)).join(" ")
+  live label = @tallies.map(tally => wording.count_sentence(tally.count, @rows)).join(" ")
 
-  <g class="line" class.lit={is_lit} role="img" aria-label={@label}>
+  <g
+    class="line"
+    class.lit={is_lit}
+    class.broken={@tallies.any(tally => board.standing(tally) == :broken)}
+    role="img"
+    aria-label={@label}
+  >
     <path class="twine" d={layout.twine(line, @rows)}/>
     <g transform="translate({@at.x} {@at.y})">
       <path class="arrow" d="M0-3H44V-9L60 0L44 9V3H0Z" transform="rotate({layout.heading(line)})"/>
-      for i, count in @counts key i {
-        <g transform="translate(0 {i * 34 - (@counts.size - 1) * 17})"><Tag count={count}/></g>
+      for i, tally in @tallies key i {
+        <g transform="translate(0 {i * 34 - (@tallies.size - 1) * 17})">
+          <Tag count={tally.count} standing={board.standing(tally)}/>
+        </g>
       }
     </g>
-  </g>
-}
-
-// A number, and then a weak pea for each gene that it counts.
-view Tag(count: Count) {
-  live genes = count.counted.genes()
-  live half_width = if @genes.size == 1 { 30 } else { 40 }
-
-  <g class="tag">
-    <rect x={-@half_width} y="-16" width={@half_width * 2} height="32" rx="7"/>
-    <text x={17 - @half_width} y="7.5">"{count.weak}"</text>
-    for i, gene in @genes key i {
-      <g transform="translate({44 - @half_width + i * 21} 0) scale(0.86)">
-        <Pea gene={gene} allele={:weak} x={0}/>
-      </g>
-    }
   </g>
 }

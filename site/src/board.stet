@@ -1,9 +1,9 @@
 // A puzzle with the player's notes on it.
-import ./bed { Rows, Site, Spot }
+import ./bed { Line, Rows, Site, Spot }
 import ./genes { Gene }
 import ./notes { Note, Notes, agrees }
 import ./puzzle { Puzzle }
-import ./rules { Finding, Rule }
+import ./rules { Finding, Rule, Tally }
 
 pub type Board { pub readonly puzzle: Puzzle, pub readonly notes: Notes }
   // What the flowers show can't be rubbed out or contradicted.
@@ -61,6 +61,32 @@ pub fn Board.growth(self, spot: Spot) -> Growth {
 }
 
 pub fn Board.blooms(self) -> Int { bed.spots(@rows()).count(spot => @growth(spot) == :blooming) }
+
+pub fn Board.tallies(self) -> List<Tally> {
+  @puzzle.rules.filter_map(rule => if rule is :tally(tally) { tally } else { none })
+}
+
+pub fn Board.tallies_on(self, line: Line) -> List<Tally> {
+  @tallies().filter(tally => tally.count.line == line)
+}
+
+pub type Standing = open | met | broken
+
+pub fn Board.standing(self, tally: Tally) -> Standing {
+  if Rule.tally(tally).is_broken(@notes) {
+    :broken
+  } else if tally.sites.all(site => @notes.at(site).is_settled()) {
+    :met
+  } else {
+    :open
+  }
+}
+
+// How many plants are noted as having a weak copy that a strong one hides.
+pub fn Board.carriers(self) -> Int {
+  bed.spots(@rows())
+    .count(spot => Gene.all.any(gene => @notes.at(Site { spot, gene }) == :one_of_each))
+}
 
 pub fn Board.is_full(self) -> Bool { bed.sites(@rows()).all(site => @notes.at(site).is_settled()) }
 

@@ -105,12 +105,8 @@ pub fn Clues.flower_at(self, spot: Spot) -> Flower? {
   @flowers.first_where(flower => flower.spot == spot)
 }
 
-pub fn Clues.counts_on(self, line: Line) -> List<Count> {
-  @counts.filter(count => count.line == line).sorted_by(count => Int(count.counted))
-}
-
 pub fn Clues.counted_lines(self) -> List<Line> {
-  bed.lines(@rows).filter(line => not @counts_on(line).is_empty())
+  bed.lines(@rows).filter(line => @counts.any(count => count.line == line))
 }
 
 pub fn Clues.are_true_of(self, garden: Garden) -> Bool {

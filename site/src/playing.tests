@@ -18,3 +18,13 @@ pub fn pods_in(tab: BrowserTab, selector: Str) -> Text {
 }
 
 pub fn text_of(tab: BrowserTab, selector: Str) -> Text { tab.texts(css(selector)).join(" | ") }
+
+// The answer to the first cottage plot, which was worked out by hand from its flowers and tags.
+pub const cottage_answer: List<(Text, Text)> = [
+  ("A1", "PP"), ("A2", "PP tt"), ("A3", "Tt"), ("A4", "Pp Tt"), ("B1", "PP"), ("B2", "Pp Tt"),
+  ("B3", "TT"), ("C1", "Pp Tt"), ("C2", "Pp TT"), ("D1", "Pp TT"),
+]
+
+pub fn fill_all(tab: BrowserTab, answer: [(Text, Text)]) {
+  for (name, pairs) in answer { fill(tab, name, pairs) }
+}

@@ -1,4 +1,4 @@
-import ./sketch { count_of, noted, site_at, spelled }
+import ./sketch { family, noted, spelled, top_row }
 
 // The notes on a rule's sites after it's been used once, or "broken".
 fn after(rule: Rule, text: Str) -> Text {
@@ -6,15 +6,6 @@ fn after(rule: Rule, text: Str) -> Text {
   if rule.is_broken(notes) { return "broken" }
   for found in rule.findings(notes) { notes.set(found.site, found.note) }
   spelled(rule.sites(), notes)
-}
-
-fn family() -> Rule {
-  :cross(Cross { left: site_at(0, 0), right: site_at(0, 1), offspring: site_at(1, 0) })
-}
-
-fn top_row(counted: clues.Counted, weak: Size) -> Rule {
-  count = count_of(:across, 0, counted, weak)
-  :tally(Tally { count, sites: count.sites(3) })
 }
 
 test "a cross reasons down to the offspring" {

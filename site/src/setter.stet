@@ -26,6 +26,7 @@ fn attempt(level: Level, edit rng: Rng) -> Puzzle? {
   var clues = Clues { rows: level.rows, flowers }
   if not add_counts(edit clues, garden, level, edit rng) { return none }
   drop_spare_counts(edit clues, garden, level.reasoning())
+  clues.counts.sort_by(count => (Int(count.line.direction), count.line.number, Int(count.counted)))
 
   puzzle = try Puzzle.checked(clues, garden, level.reasoning())
   if suits(level, puzzle) { puzzle } else { none }

@@ -4,6 +4,7 @@ import ./clues { Clues, Count, Counted, Flower }
 import ./genes { Gene, Pair }
 import ./notes { Garden, Note, Notes }
 import ./puzzle { Puzzle }
+import ./rules { Cross, Rule, Tally }
 
 pub fn site_at(row: Position, place: Position, gene: Gene = :color) -> Site {
   Site { spot: Spot { row, place }, gene }
@@ -30,6 +31,15 @@ pub fn spelled(sites: [Site], chart: Notes) -> Text {
 }
 
 pub fn color_sites(rows: Rows) -> List<Site> { bed.sites_at(bed.spots(rows), [:color]) }
+
+pub fn family() -> Rule {
+  :cross(Cross { left: site_at(0, 0), right: site_at(0, 1), offspring: site_at(1, 0) })
+}
+
+pub fn top_row(counted: Counted, weak: Size) -> Rule {
+  count = count_of(:across, 0, counted, weak)
+  :tally(Tally { count, sites: count.sites(3) })
+}
 
 // A bed of three rows that's small enough to check by hand. All but its middle founder are seen.
 //

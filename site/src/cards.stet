@@ -1,0 +1,44 @@
+// The cards beside the bed that say how the player is getting on.
+import ./bed { Spot }
+import ./board { Board }
+import ./explain
+import ./tag { TagIcon }
+import ./wording
+
+pub view Blooms(board: Board) {
+  live plants = bed.spots(board.rows()).size
+
+  <label class="blooms">
+    <span>"{board.blooms()} of {@plants} in bloom"</span>
+    <progress max={@plants} value={board.blooms()}></progress>
+  </label>
+}
+
+// The counts that take in this plant.
+pub view CountsThrough(board: Board, spot: Spot) {
+  <ul class="counts" aria-label="Counts through this plant">
+    for tally in board.tallies() if tally.count.line.passes(spot) key tally.count {
+      <li>
+        <TagIcon count={tally.count} standing={board.standing(tally)}/>
+        <span>{wording.capitalized(wording.line_name(tally.count.line, board.rows()))}</span>
+        <small>{explain.progress(tally, board.notes)}</small>
+      </li>
+    }
+  </ul>
+}
+
+pub view Problem(board: Board) {
+  if board.broken_rules().first() is some(rule) {
+    <p class="notice problem" role="alert">{explain.problem(rule, board.notes, board.rows())}</p>
+  }
+}
+
+pub view Solved(board: Board, children: view()) {
+  <section class="notice solved" role="status">
+    <h2>"The whole bed is in bloom"</h2>
+    <p>
+      "Every pair is right. {board.carriers()} of its {bed.spots(board.rows()).size} plants were hiding a weak copy."
+    </p>
+    children()
+  </section>
+}
