@@ -1,5 +1,5 @@
 import ./bed_view { BedView }
-import ./cards { Blooms, CountsThrough, Problem, Solved }
+import ./cards { Blooms, CountsThrough, HintCard, Problem, Solved }
 import ./levels { BedName }
 import ./picker { Picker }
 import ./session { session }
@@ -11,7 +11,12 @@ view Page() {
     <header><h1>"The Pea Garden Pedigree"</h1></header>
     <main>
       <div class="lawn">
-        <BedView board={@game.board} selected={@game.selected} on.select={@game.select(value)}/>
+        <BedView
+          board={@game.board}
+          selected={@game.selected}
+          hinted={@game.hint?.sites() else []}
+          on.select={@game.select(value)}
+        />
       </div>
       <aside>
         <Blooms board={@game.board}/>
@@ -24,7 +29,17 @@ view Page() {
             on.choose={@game.choose(value.0, value.1)}
           />
           <CountsThrough board={@game.board} spot={@game.selected}/>
-          <Problem board={@game.board}/>
+          if @game.hint is some(hint) {
+            <HintCard
+              hint={hint}
+              board={@game.board}
+              on.follow={@game.follow_hint()}
+              on.dismiss={@game.dismiss_hint()}
+            />
+          } else {
+            <Problem board={@game.board}/>
+            <button on.click={@game.ask_for_hint()}>"Hint"</button>
+          }
         }
       </aside>
     </main>

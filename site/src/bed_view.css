@@ -35,3 +35,4 @@
 }
 
 .solved .twine, .solved .planting:not(:focus-visible) .plot { opacity: 0; }
+.hinted { fill: none; stroke: #6fdcff; stroke-width: 4; pointer-events: none; }

@@ -2,13 +2,14 @@
 import ./bed { Line, Site, Spot }
 import ./bees { Bees }
 import ./board { Board }
+import ./genes { Gene }
 import ./layout
 import ./plant { Plant, Stage }
 import ./pod { Pod }
 import ./tag { Tag }
 import ./wording
 
-pub view BedView(board: Board, selected: Spot, on.select: Spot) {
+pub view BedView(board: Board, selected: Spot, hinted: [Site], on.select: Spot) {
   live rows = board.rows()
 
   <svg
@@ -40,6 +41,10 @@ pub view BedView(board: Board, selected: Spot, on.select: Spot) {
         on.select={on.select(spot)}
       />
     }
+    for site in hinted key site {
+      at = layout.pod(site)
+      <rect class="hinted" x={at.x - 30.0} y={at.y - 17.0} width="60" height="34" rx="17"/>
+    }
     if board.is_solved() { <Bees rows={@rows}/> }
   </svg>
 }
@@ -58,6 +63,7 @@ view Planting(board: Board, spot: Spot, is_selected: Bool, on.select) {
     aria-pressed={is_selected}
     aria-label={wording.plant_label(board, spot)}
     on.click={on.select()}
+    on.keydown.enter={on.select()}
     transform="translate({@root.x} {@root.y})"
   >
     <rect class="plot" x="-65" y="-95" width="130" height="135" rx="24"/>
@@ -67,8 +73,12 @@ view Planting(board: Board, spot: Spot, is_selected: Bool, on.select) {
     </g>
     <text class="name" x="-45" y="-1">{wording.plant_name(spot)}</text>
     <rect class="tray" x="-57" y="5" width="114" height="30" rx="15"/>
-    <g transform="translate(-28.5 20)"><Pod gene={:color} note={@color}/></g>
-    <g transform="translate(28.5 20)"><Pod gene={:height} note={@height}/></g>
+    for gene in Gene.all {
+      at = layout.pod_offset(gene)
+      <g transform="translate({at.x} {at.y})">
+        <Pod gene={gene} note={board.notes.at(Site { spot, gene })}/>
+      </g>
+    }
   </g>
 }
 

@@ -7,3 +7,5 @@
 .notice h2 { font-size: 1.3rem; }
 .problem { border-color: #c0341d; background: light-dark(#ffe9e2, #44211a); }
 .solved { border-color: #6c9450; background: light-dark(#e9f3d4, #27391e); }
+.hint { border-color: #2a8fb8; background: light-dark(#e4f4fa, #17323d); }
+.words { display: grid; gap: 0.4rem; }

@@ -2,6 +2,7 @@
 import ./bed { Spot }
 import ./board { Board }
 import ./explain
+import ./hints { Hint }
 import ./tag { TagIcon }
 import ./wording
 
@@ -31,6 +32,33 @@ pub view Problem(board: Board) {
   if board.broken_rules().first() is some(rule) {
     <p class="notice problem" role="alert">{explain.problem(rule, board.notes, board.rows())}</p>
   }
+}
+
+// A hint first says where to look, and gives the reasoning only when it's asked to.
+pub view HintCard(hint: Hint, board: Board, on.follow, on.dismiss) {
+  var is_explained = false
+
+  <section class="notice hint" aria-label="Hint">
+    <div class="words" role="status">
+      if @is_explained and hint is :deduction(deduction) {
+        for i, paragraph in explain.argument(deduction, board.notes, board.rows()) key i {
+          <p>{paragraph}</p>
+        }
+      } else {
+        <p>{explain.nudge(hint, board.rows())}</p>
+      }
+    </div>
+    <div class="row">
+      if hint is :mistake(_) {
+        <button autofocus on.click={on.follow()}>"Rub it out"</button>
+      } else if @is_explained {
+        <button autofocus on.click={on.follow()}>"Write it in"</button>
+      } else {
+        <button autofocus on.click={@is_explained = true}>"Tell me more"</button>
+      }
+      <button class="ghost" on.click={on.dismiss()}>"Close"</button>
+    </div>
+  </section>
 }
 
 pub view Solved(board: Board, children: view()) {

@@ -1,6 +1,7 @@
 // Where things go in the drawing of a bed. The first founder is rooted at (0, 0), and y runs down.
 import math
-import ./bed { Direction, Line, Rows, Spot }
+import ./bed { Direction, Line, Rows, Site, Spot }
+import ./genes { Gene }
 
 const column_width = 138.0
 const row_height = 134.0
@@ -24,6 +25,14 @@ pub fn root(spot: Spot) -> Point {
 }
 
 fn middle(spot: Spot) -> Point { Point { ..root(spot), y: root(spot).y - middle_height } }
+
+// How far a pod's middle is from its plant's root.
+pub table pod_offset(gene: Gene) -> Point {
+  :color  => Point { x: -28.5, y: 20.0 }
+  :height => Point { x: 28.5, y: 20.0 }
+}
+
+pub fn pod(site: Site) -> Point { root(site.spot).plus(pod_offset(site.gene), 1.0) }
 
 // The drawing's viewBox, with room for the tags.
 pub fn frame(rows: Rows) -> Text {

@@ -2,6 +2,7 @@
 import ./bed { Site, Spot }
 import ./board { Board }
 import ./genes { Gene }
+import ./hints { Hint, hint_for }
 import ./levels { BedName }
 import ./notes { Note }
 import ./rules { Finding }
@@ -14,6 +15,8 @@ pub helper session(name: BedName) {
   pub live board = Board(@puzzle, written: @written)
   pub var selected = Spot { row: 0, place: 0 }
 
+  pub var hint: Hint? = none
+
   pub fn select(spot: Spot) { @selected = spot }
 
   // Choosing the note that's already there rubs it out.
@@ -23,7 +26,17 @@ pub helper session(name: BedName) {
     write([Finding { site, note: if is_there { @puzzle.given.at(site) } else { note } }])
   }
 
-  fn write(entries: [Finding]) {
+  pub fn ask_for_hint() { @hint = hint_for(@board) }
+
+  pub fn dismiss_hint() { @hint = none }
+
+  pub fn follow_hint() {
+    if @hint is some(hint) { write(hint.remedy(@board)) }
+  }
+
+  // A hint is about the notes as they were, so any change ends it.
+  fn write(take entries: List<Finding>) {
     @written = Board(@puzzle, written: @written + entries).written()
+    @hint = none
   }
 }

@@ -1,0 +1,40 @@
+import test_tabs { css, open_tab }
+import ./playing { fill, pairs_of, text_of }
+
+with test_tabs
+
+test "a hint says where to look, then why, and then writes it in" {
+  tab = open_tab("/")
+  tab.click("Hint")
+  expect text_of(tab, ".hint p") == "Compare the height of B1 with its parents'."
+  expect tab.count(css(".hinted")) == 3
+
+  tab.click("Tell me more")
+  expect text_of(tab, ".hint p") == "B1 is tt, and took a t from each parent. | So A2 has a t."
+  expect pairs_of(tab, "A2") == "?? ??"
+
+  tab.click("Write it in")
+  expect pairs_of(tab, "A2") == "?? ?t" and tab.count(css(".hint, .hinted")) == 0
+}
+
+test "a hint points out a mistake first, and rubs out only that" {
+  tab = open_tab("/")
+  fill(tab, "C1", "PP Tt")
+  tab.click("Hint")
+  expect text_of(tab, ".hint p") == "The color pair of C1 isn't right."
+  tab.click("Rub it out")
+  expect pairs_of(tab, "C1") == "?? Tt"
+}
+
+test "a hint stays while the player looks around, and goes when the notes change" {
+  tab = open_tab("/")
+  tab.click("Hint")
+  tab.click("Tell me more")
+  fill(tab, "A2", "")
+  expect tab.is_visible("Write it in")
+
+  fill(tab, "A2", "tt")
+  expect not tab.is_visible("Write it in")
+  tab.click("Hint")
+  expect tab.is_visible("Tell me more")
+}

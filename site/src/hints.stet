@@ -1,0 +1,41 @@
+// What to tell a player who's stuck.
+import ./bed { Site }
+import ./board { Board }
+import ./notes { agrees }
+import ./rules { Finding, are_true }
+import ./solver { Deduction }
+
+pub type Hint = mistake(Site) | deduction(Deduction)
+
+// A mistake comes first, since nothing can safely be deduced from it.
+pub fn hint_for(board: Board) -> Hint? {
+  claim match result {
+    some(:mistake(site)) => not board.notes.at(site).allows(board.puzzle.answer.at(site))
+    some(:deduction(deduction)) => are_true(deduction.findings(), board.puzzle.answer)
+    none => agrees(board.notes, board.puzzle.answer)
+  }
+
+  sites = bed.sites(board.rows())
+  for site in sites {
+    if not board.notes.at(site).allows(board.puzzle.answer.at(site)) { return :mistake(site) }
+  }
+
+  :deduction(try solver.next_deduction(board.puzzle.rules, sites, board.notes))
+}
+
+// The notes to write, to follow this hint.
+pub fn Hint.remedy(self, board: Board) -> List<Finding> {
+  match self {
+    :mistake(site) => [Finding { site, note: board.puzzle.given.at(site) }]
+    :deduction(deduction) => deduction.findings()
+  }
+}
+
+// The pairs to look at.
+pub fn Hint.sites(self) -> List<Site> {
+  match self {
+    :mistake(site) => [site]
+    :deduction(:direct(step)) => step.rule.sites()
+    :deduction(:what_if(supposed, _, _)) => [supposed.site]
+  }
+}
