@@ -22,16 +22,3 @@
 
 body { background: var(--paper); }
 h1, h2, h3 { margin: 0; font-family: var(--font-heading); }
-
-.page { display: grid; grid-template-rows: auto minmax(0, 1fr); height: 100dvh; }
-.page > header { padding: 0.6rem 1.25rem; }
-.page h1 { font-size: 1.45rem; }
-
-.page > main { display: grid; grid-template: minmax(0, 1fr) / minmax(0, 1fr) 24rem; }
-.page aside { display: flex; flex-direction: column; gap: 1.1rem; padding: 0.25rem 1.25rem 1.25rem; overflow-y: auto; }
-
-.lawn {
-  min-height: 0;
-  padding: 0.75rem;
-  background: radial-gradient(ellipse at 50% 40%, var(--lawn) 45%, var(--lawn-shade));
-}

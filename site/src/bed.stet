@@ -31,6 +31,24 @@ pub fn Spot.parents(self) -> (Spot, Spot)? {
   (Spot { row, place: @place }, Spot { row, place: next_place })
 }
 
+pub type Way = left | right | up | down
+
+// The neighbor that an arrow key leads to. Up and down zigzag, to stay in about the same column.
+pub fn Spot.moved(self, way: Way, rows: Rows) -> Spot {
+  claim result.is_in(rows)
+
+  (wanted_row, wanted_place) = match way {
+    :left => (Int(@row), @place - 1)
+    :right => (Int(@row), @place + 1)
+    :up => (@row - 1, @place + 1 - @row % 2)
+    :down => (@row + 1, @place - @row % 2)
+  }
+
+  if wanted_row < 0 and @is_in(rows) { return self }
+  row = wanted_row.clamp(0, rows - 1)
+  Spot { row, place: wanted_place.clamp(0, rows - 1 - row) }
+}
+
 pub type Direction = across | down_right | down_left
 
 // A straight line of plants, from one edge of the bed to another. The lines across are numbered

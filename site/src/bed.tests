@@ -23,3 +23,12 @@ test "setting one site of a chart leaves the others alone" (site: Site, other: S
   chart.set(site, 1)
   expect chart.at(other) == if other == site { 1 } else { 0 }
 }
+
+test "the arrows stop at the edges, and up undoes down" {
+  corner = Spot { row: 0, place: 0 }
+  expect corner.moved(:left, 4) == corner and corner.moved(:up, 4) == corner
+  expect Spot { row: 0, place: 3 }.moved(:down, 4) == Spot { row: 1, place: 2 }
+  for spot in [Spot { row: 0, place: 2 }, Spot { row: 1, place: 2 }] {
+    expect spot.moved(:down, 7).moved(:up, 7) == spot
+  }
+}

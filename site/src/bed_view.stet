@@ -49,6 +49,8 @@ pub view BedView(board: Board, selected: Spot, hinted: [Site], on.select: Spot) 
   </svg>
 }
 
+pub fn focus_plant(spot: Spot) { Window.focus("plant-{spot.row}-{spot.place}") }
+
 view Planting(board: Board, spot: Spot, is_selected: Bool, on.select) {
   live root = layout.root(spot)
   live color = board.notes.at(Site { spot, gene: :color })

@@ -2,12 +2,10 @@
 import ./bed { Site, Spot }
 import ./board { Board }
 import ./genes { Gene }
+import ./keys { choice_keys, choices }
 import ./notes { Note }
 import ./pod { PodIcon }
 import ./wording
-
-// The three pairs come first, and then the two notes that leave a copy open.
-const choices = [Note.both_strong, :one_of_each, :both_weak, :one_strong, :one_weak]
 
 pub view Picker(board: Board, spot: Spot, on.choose: (Gene, Note)) {
   <section class="picker" aria-label="The selected plant">
@@ -20,7 +18,7 @@ pub view Picker(board: Board, spot: Spot, on.choose: (Gene, Note)) {
             " {gene.letter(:strong)} {gene.look_name(:strong)} hides {gene.letter(:weak)} {gene.look_name(:weak)}"
           </small>
         </h3>
-        for note in choices {
+        for i, note in choices key i {
           site = Site { spot, gene }
           <button
             class="plain choice"
@@ -31,6 +29,7 @@ pub view Picker(board: Board, spot: Spot, on.choose: (Gene, Note)) {
             on.click={on.choose((gene, note))}
           >
             <PodIcon gene={gene} note={note}/>
+            <kbd aria-hidden="true">{choice_keys(gene)[i].upper_ascii()}</kbd>
           </button>
         }
       </div>

@@ -1,5 +1,6 @@
 // The state of play in one bed.
-import ./bed { Site, Spot }
+import extra/undo
+import ./bed { Site, Spot, Way }
 import ./board { Board }
 import ./genes { Gene }
 import ./hints { Hint, hint_for }
@@ -11,19 +12,40 @@ import ./setter
 pub helper session(name: BedName) {
   live puzzle = setter.set(name)
   var written: List<Finding> = []
+  var history = undo.History<List<Finding>>.new()
 
   pub live board = Board(@puzzle, written: @written)
   pub var selected = Spot { row: 0, place: 0 }
-
   pub var hint: Hint? = none
+  pub live can_undo = @history.can_undo()
+  pub live can_redo = @history.can_redo()
 
   pub fn select(spot: Spot) { @selected = spot }
+
+  pub fn move(way: Way) { @selected = @selected.moved(way, @board.rows()) }
 
   // Choosing the note that's already there rubs it out.
   pub fn choose(gene: Gene, note: Note) {
     site = Site { spot: @selected, gene }
     is_there = @board.notes.at(site) == note
     write([Finding { site, note: if is_there { @puzzle.given.at(site) } else { note } }])
+  }
+
+  pub fn rub_out() {
+    sites = bed.sites_at([@selected], Gene.all)
+    write(sites.map(site => Finding { site, note: @puzzle.given.at(site) }))
+  }
+
+  pub fn start_over() { change_to([]) }
+
+  pub fn go_back() {
+    var entries = @board.written()
+    if @history.undo(edit entries) { keep(entries) }
+  }
+
+  pub fn go_forward() {
+    var entries = @board.written()
+    if @history.redo(edit entries) { keep(entries) }
   }
 
   pub fn ask_for_hint() { @hint = hint_for(@board) }
@@ -34,9 +56,21 @@ pub helper session(name: BedName) {
     if @hint is some(hint) { write(hint.remedy(@board)) }
   }
 
-  // A hint is about the notes as they were, so any change ends it.
+  // A solved bed takes no more notes, so that a stray key can't spoil it.
   fn write(take entries: List<Finding>) {
-    @written = Board(@puzzle, written: @written + entries).written()
+    if @board.is_solved() { return }
+    change_to(Board(@puzzle, written: @board.written() + entries).written())
+  }
+
+  fn change_to(take entries: List<Finding>) {
+    if entries == @board.written() { return }
+    @history.record(@board.written())
+    keep(entries)
+  }
+
+  // A hint is about the notes as they were, so any change ends it.
+  fn keep(take entries: List<Finding>) {
+    @written = entries
     @hint = none
   }
 }

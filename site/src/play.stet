@@ -1,0 +1,110 @@
+// The screen for one bed: its drawing, and the controls beside it.
+import icons { Icon }
+import widgets/shortcuts
+import ./bed_view { BedView, focus_plant }
+import ./cards { Blooms, CountsThrough, HintCard, Problem, Solved }
+import ./keys { Action }
+import ./levels { BedName }
+import ./picker { Picker }
+import ./session { session }
+
+// `children` goes along the top. It's drawn here so that the keys work wherever the focus is.
+pub view Play(name: BedName, children: view()) {
+  live game = session(name)
+  var listener = shortcuts.Listener()
+
+  fn run(action: Action) {
+    match action {
+      :move(way) => {
+        @game.move(way)
+        focus_plant(@game.selected)
+      }
+      :choose(gene, note) => @game.choose(gene, note)
+      :rub_out => @game.rub_out()
+      :hint => @game.ask_for_hint()
+      :close_hint => @game.dismiss_hint()
+      :undo => @game.go_back()
+      :redo => @game.go_forward()
+    }
+  }
+
+  <div
+    class="page"
+    on.keydown={if @listener.press(event, keys.commands()) is some(action) { run(action) }}
+  >
+    children()
+    <main>
+      <div class="lawn">
+        <BedView
+          board={@game.board}
+          selected={@game.selected}
+          hinted={@game.hint?.sites() else []}
+          on.select={@game.select(value)}
+        />
+      </div>
+      <aside>
+        <Blooms board={@game.board}/>
+        if @game.board.is_solved() {
+          <Solved board={@game.board}></Solved>
+        } else {
+          <Picker
+            board={@game.board}
+            spot={@game.selected}
+            on.choose={@game.choose(value.0, value.1)}
+          />
+        }
+        <Tools game={@game}/>
+        if not @game.board.is_solved() { <Advice game={@game}/> }
+      </aside>
+    </main>
+  </div>
+}
+
+view Tools(game: session) {
+  <div class="tools">
+    <button id="hint" disabled={game.board.is_solved()} on.click={game.ask_for_hint()}>
+      <Icon name={icons.lightbulb}/>"Hint"
+    </button>
+    <button
+      class="ghost icon"
+      aria-label="Undo"
+      data-tip="Undo"
+      disabled={not game.can_undo}
+      on.click={game.go_back()}
+    >
+      <Icon name={icons.undo_2}/>
+    </button>
+    <button
+      class="ghost icon"
+      aria-label="Redo"
+      data-tip="Redo"
+      disabled={not game.can_redo}
+      on.click={game.go_forward()}
+    >
+      <Icon name={icons.redo_2}/>
+    </button>
+    <button class="ghost" disabled={game.board.written().is_empty()} on.click={game.start_over()}>
+      "Start over"
+    </button>
+  </div>
+}
+
+view Advice(game: session) {
+  if game.hint is some(hint) {
+    <HintCard
+      hint={hint}
+      board={game.board}
+      on.follow={
+        game.follow_hint()
+        Window.focus("hint")
+      }
+      on.dismiss={
+        game.dismiss_hint()
+        Window.focus("hint")
+      }
+    />
+  } else {
+    <Problem board={game.board}/>
+  }
+  <CountsThrough board={game.board} spot={game.selected}/>
+}
