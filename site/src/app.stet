@@ -1,10 +1,37 @@
+// The page. Its address names the bed, as in ?bed=kitchen-12, so that a link shares a puzzle.
+import router
+import site
+import widgets/toasts
 import widgets/tooltips
+import ./chooser { BedNav }
 import ./levels { BedName }
 import ./play { Play }
+import ./progress
+
+const config = site.Config { base: "./" }
+
+live asked_for = router.query("bed")
+live name = BedName.from_slug(@asked_for else "") else progress.latest
+
+task keep_the_address {
+  restart on @asked_for
+
+  progress.record_visit(@name)
+  if @asked_for is some(slug) and BedName.from_slug(slug) is none {
+    toasts.show("That link doesn't name a bed, so here is {@name.title()}.")
+  }
+
+  if @asked_for != @name.slug() { router.replace("?bed={@name.slug()}") }
+}
 
 view Page() {
-  <Play name={BedName { level: :cottage, number: 1 }}>
-    <header><h1>"The Pea Garden Pedigree"</h1></header>
-    <tooltips.Tooltips/>
+  <title>"{@name.title()} · The Pea Garden Pedigree"</title>
+  <Play name={@name} key={@name}>
+    <header>
+      <h1>"The Pea Garden Pedigree"</h1>
+      <BedNav name={@name}/>
+    </header>
   </Play>
+  <toasts.ToastList/>
+  <tooltips.Tooltips/>
 }

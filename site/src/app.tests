@@ -1,86 +1,92 @@
 import test_tabs { css, open_tab, role }
-import ./playing { cottage_answer, fill, fill_all, pairs_of, plant, pods_in, text_of }
+import ./playing { cottage_answer, fill, fill_all, pairs_of, text_of }
 
 with test_tabs
 
-test "the bed shows what its flowers give away, and nothing more" {
+test "the address names the bed, and each bed keeps its own notes" {
   tab = open_tab("/")
-  expect pods_in(tab, ".bed") == "P? tt ?? ?? pp T? P? T? P? tt P? T? pp T? ?? ?? ?? ?? P? T?"
-  expect tab.count(css(".flower")) == 7
-  expect tab.count(css(".plant[data-color=weak][data-height=strong] .cane")) == 2
-  expect tab.is_visible(role(:button, "A1, seen short and purple, P? tt, growing"))
+  expect tab.address() == "/?bed=cottage-1" and tab.is_disabled("Previous bed")
+  fill(tab, "A2", "PP tt")
+  tab.click("Next bed")
+  expect text_of(tab, ".current") == "Cottage plot 2"
+  expect tab.is_disabled("Start over") and tab.is_disabled("Undo")
+
+  tab.back()
+  expect pairs_of(tab, "A2") == "PP tt"
+  tab.reload()
+  expect pairs_of(tab, "A2") == "PP tt"
 }
 
-test "each count has a tag that says what it counts" {
+test "a later visit opens the bed that was open last" {
+  open_tab("/?bed=kitchen-12").close()
   tab = open_tab("/")
-  expect tab.texts(css(".bed .tag")).map(tag => tag.replace(" ", ""))
-    == ["6t", "2p", "2p", "2p", "5p", "1t"]
-  expect tab.is_visible(role(:img, "Row A holds 6 weak height copies."))
-  expect tab.is_visible(role(:img, "The line from A2 to C2 holds 2 weak color copies."))
+  expect text_of(tab, ".current") == "Kitchen garden 12" and tab.count(css(".planting")) == 15
 }
 
-test "a plant grows as its pairs are filled in, and blooms when both are settled" {
-  tab = open_tab("/")
-  a2 = plant("A2")
-  fill(tab, "A2", "P?")
-  expect tab.count(css("{a2} [data-color=strong] .bud")) == 1
-  fill(tab, "A2", "tt")
-  expect tab.count(css("{a2} [data-height=weak]")) == 1 and tab.count(css("{a2} .flower")) == 0
-  expect text_of(tab, ".blooms") == "0 of 10 in bloom"
-
-  fill(tab, "A2", "PP")
-  expect pairs_of(tab, "A2") == "PP tt" and tab.count(css("{a2} .flower")) == 3
-  expect text_of(tab, ".blooms") == "1 of 10 in bloom"
+test "a link that names no bed says so" {
+  tab = open_tab("/?bed=moon-3")
+  expect tab.is_visible("That link doesn't name a bed, so here is Cottage plot 1.")
+  expect tab.address() == "/?bed=cottage-1"
 }
 
-test "choosing a pair again rubs it out, down to what the flower shows" {
+test "a solved bed is counted once, and the chooser moves on from it" {
   tab = open_tab("/")
-  fill(tab, "A4", "Pp TT")
-  expect pairs_of(tab, "A4") == "Pp TT"
-  fill(tab, "A4", "Pp T? T?")
-  expect pairs_of(tab, "A4") == "P? T?"
+  fill_all(tab, cottage_answer)
+  tab.click("Undo")
+  tab.click("Redo")
+  tab.click("Try a larger bed")
+  expect text_of(tab, ".current") == "Kitchen garden 1"
+
+  tab.click(css(".current"))
+  expect tab.texts(css(".packet small")) == [
+    "6 plants · 0 solved",
+    "10 plants · 1 solved",
+    "15 plants · 0 solved",
+    "21 plants · 0 solved",
+    "28 plants · 0 solved",
+  ]
+  tab.click(css(".packet[data-level=cottage]"))
+  expect text_of(tab, ".current") == "Cottage plot 2" and tab.count(role(:dialog)) == 0
 }
 
-test "a pair that goes against the plant's looks can't be chosen" {
-  tab = open_tab("/")
-  tab.click(css(plant("A3")))
-  expect text_of(tab, ".picker h2") == "Plant A3 seen tall and white"
-  expect pods_in(tab, ".choice:enabled") == "pp TT Tt T?"
+test "leaving a large bed for a small one leaves its selection and its hint behind" {
+  tab = open_tab("/?bed=abbey-1")
+  fill(tab, "G1", "")
+  tab.click("Hint")
+  tab.click(css(".current"))
+  tab.click(css(".packet[data-level=window]"))
+  expect tab.count(css(".hint")) == 0 and text_of(tab, ".planting[aria-pressed=true] .name") == "A1"
 }
 
-test "the counts through the selected plant keep up with what's written" {
-  tab = open_tab("/")
-  fill(tab, "C2", "Pp")
-  expect text_of(tab, ".counts span")
-    == "Row C | The line from A2 to C2 | The line from A4 to D1 | The line from A4 to D1"
-  expect text_of(tab, ".counts small")
-    == "1 of 2 found | 1 of 2 found | 3 of 5 found | 0 of 1 found"
-  expect tab.count(css(".bed [data-standing=met]")) == 0
-
-  fill(tab, "C1", "Pp")
-  expect tab.count(css(".bed [data-standing=met]")) == 1
+test "two tabs on one bed share their notes, and neither can undo the other's" {
+  (first, second) = (open_tab("/"), open_tab("/"))
+  fill(first, "A2", "PP")
+  first.click("Hint")
+  fill(second, "A2", "tt")
+  expect pairs_of(first, "A2") == "PP tt" and pairs_of(second, "A2") == "PP tt"
+  expect first.is_disabled("Undo") and first.count(css(".hint")) == 0
 }
 
-test "a plant that its parents couldn't have borne wilts until that's mended" {
-  tab = open_tab("/")
-  fill(tab, "A4", "PP")
-  expect text_of(tab, ".problem") == "B3 is pp, but its parent A4 is PP."
-  expect text_of(tab, "[data-growth=wilted] .name") == "B3"
-
-  fill(tab, "A4", "Pp")
-  expect tab.count(css(".problem, [data-growth=wilted]")) == 0
+test "a tab stays on its bed when another tab moves on" {
+  (first, second) = (open_tab("/"), open_tab("/"))
+  second.click("Next bed")
+  expect text_of(first, ".current") == "Cottage plot 1"
 }
 
-test "a full bed with a wrong count isn't solved, and says why" {
+test "saved notes that are damaged, or go against a flower, are left out" {
   tab = open_tab("/")
-  fill_all(tab, cottage_answer[..9])
-  fill(tab, "D1", "PP TT")
-  expect tab.count(css(".solved")) == 0 and tab.count(css(".bed [data-standing=broken]")) == 2
-  expect text_of(tab, ".problem")
-    == "The line from A1 to D1 holds 2 weak color copies, but its plants have room for only 1."
+  tab.store(:local, "bed/cottage-1", "not notes")
+  expect pairs_of(tab, "A1") == "P? tt"
 
-  fill(tab, "D1", "Pp")
-  expect text_of(tab, ".solved p")
-    == "Every pair is right. 6 of its 10 plants were hiding a weak copy."
-  expect text_of(tab, ".blooms") == "10 of 10 in bloom" and tab.count(css(".bee")) == 4
+  a1 = `{"site":{"spot":{"row":0,"place":0},"gene":"color"},"note":"both_weak"}`
+  a2 = `{"site":{"spot":{"row":0,"place":1},"gene":"color"},"note":"both_weak"}`
+  tab.store(:local, "bed/cottage-1", "\{\"written\":[{a1},{a2}]}")
+  expect pairs_of(tab, "A1") == "P? tt" and pairs_of(tab, "A2") == "pp ??"
+}
+
+test "play goes on when the browser can't save" {
+  tab = open_tab("/")
+  tab.set_storage_full(true)
+  fill_all(tab, cottage_answer)
+  expect text_of(tab, ".blooms") == "10 of 10 in bloom"
 }

@@ -3,6 +3,7 @@ import icons { Icon }
 import widgets/shortcuts
 import ./bed_view { BedView, focus_plant }
 import ./cards { Blooms, CountsThrough, HintCard, Problem, Solved }
+import ./chooser { Onward }
 import ./keys { Action }
 import ./levels { BedName }
 import ./picker { Picker }
@@ -45,7 +46,7 @@ pub view Play(name: BedName, children: view()) {
       <aside>
         <Blooms board={@game.board}/>
         if @game.board.is_solved() {
-          <Solved board={@game.board}></Solved>
+          <Solved board={@game.board}><Onward name={name}/></Solved>
         } else {
           <Picker
             board={@game.board}

@@ -1,4 +1,6 @@
 // The state of play in one bed.
+import json { Json }
+import storage
 import extra/undo
 import ./bed { Site, Spot, Way }
 import ./board { Board }
@@ -6,15 +8,21 @@ import ./genes { Gene }
 import ./hints { Hint, hint_for }
 import ./levels { BedName }
 import ./notes { Note }
+import ./progress
 import ./rules { Finding }
 import ./setter
 
+data SavedBed { written: List<Finding> = [] }
+SavedBed is Json
+
 pub helper session(name: BedName) {
   live puzzle = setter.set(name)
-  var written: List<Finding> = []
   var history = undo.History<List<Finding>>.new()
 
-  pub live board = Board(@puzzle, written: @written)
+  // After another tab has written in this bed, an undo here would wipe out its work.
+  live saved = storage.slot("bed/{name.slug()}", SavedBed {}, on.outside_change: forget_the_past())
+
+  pub live board = Board(@puzzle, written: @saved.value.written)
   pub var selected = Spot { row: 0, place: 0 }
   pub var hint: Hint? = none
   pub live can_undo = @history.can_undo()
@@ -70,7 +78,13 @@ pub helper session(name: BedName) {
 
   // A hint is about the notes as they were, so any change ends it.
   fn keep(take entries: List<Finding>) {
-    @written = entries
+    @saved.set(SavedBed { written: entries })
+    @hint = none
+    if @board.is_solved() { progress.record_solved(name) }
+  }
+
+  fn forget_the_past() {
+    @history.clear()
     @hint = none
   }
 }
