@@ -1,2 +1,4 @@
-header { display: flex; align-items: center; gap: 0.5rem 1rem; padding: 0.55rem 1.25rem; }
-h1 { margin-inline-end: auto; font-size: 1.45rem; }
+header { display: flex; align-items: center; gap: 0.25rem 0.75rem; padding: 0.6rem 1.25rem; }
+hgroup { display: block; margin-inline-end: auto; }
+h1 { font-size: 1.45rem; }
+hgroup p { margin: 0; color: var(--muted-foreground); }

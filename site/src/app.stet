@@ -4,6 +4,7 @@ import site
 import widgets/toasts
 import widgets/tooltips
 import ./chooser { BedNav }
+import ./help { HelpButton }
 import ./levels { BedName }
 import ./play { Play }
 import ./progress
@@ -28,8 +29,12 @@ view Page() {
   <title>"{@name.title()} · The Pea Garden Pedigree"</title>
   <Play name={@name} key={@name}>
     <header>
-      <h1>"The Pea Garden Pedigree"</h1>
+      <hgroup>
+        <h1>"The Pea Garden Pedigree"</h1>
+        <p>"Each plant is the offspring of the two above it. Fill in every hidden pair."</p>
+      </hgroup>
       <BedNav name={@name}/>
+      <HelpButton/>
     </header>
   </Play>
   <toasts.ToastList/>

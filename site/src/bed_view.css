@@ -6,7 +6,10 @@
 .runners { fill: none; stroke: #b5d98a; stroke-opacity: 0.24; stroke-width: 3; stroke-linecap: round; }
 
 .tray { fill: var(--pod-shell); }
-.name { fill: #cbb296; font: 600 13px var(--font-sans); text-anchor: middle; }
+.name rect { fill: none; }
+.name text { fill: #d9c3a8; font: 700 13px var(--font-sans); text-anchor: middle; }
+.name.seen rect { fill: #dcc9a0; }
+.name.seen text { fill: #33261a; }
 
 .twine { stroke: #ecd9a8; stroke-opacity: 0.3; stroke-width: 2; stroke-dasharray: 2 7; stroke-linecap: round; }
 .arrow { fill: var(--tag); stroke: var(--tag-edge); stroke-width: 1.5; stroke-linejoin: round; }

@@ -73,7 +73,10 @@ view Planting(board: Board, spot: Spot, is_selected: Bool, on.select) {
     <g class="sway" style.animation-delay="{spot.row * 180 + spot.place * 120}ms">
       <Plant color={@color.look()} height={@height.look()} stage={stage_of(board, spot)}/>
     </g>
-    <text class="name" x="-45" y="-1">{wording.plant_name(spot)}</text>
+    <g class="name" class.seen={board.puzzle.clues.flower_at(spot) is not none}>
+      <rect x="-59" y="-14" width="26" height="17" rx="4"/>
+      <text x="-46" y="-1">{wording.plant_name(spot)}</text>
+    </g>
     <rect class="tray" x="-57" y="5" width="114" height="30" rx="15"/>
     for gene in Gene.all {
       at = layout.pod_offset(gene)

@@ -69,6 +69,12 @@ pub view Plant(color: Allele?, height: Allele?, stage: Stage) {
   </g>
 }
 
+pub view PlantIcon(color: Allele, height: Allele) {
+  <svg viewBox="-36 -98 72 106" width="56" aria-hidden="true">
+    <Plant color={color} height={height} stage={:in_flower}/>
+  </svg>
+}
+
 view At(sprig: Sprig, children: view()) {
   <g transform="translate({sprig.x} {sprig.y}) rotate({sprig.lean}) scale({sprig.size})">
     children()

@@ -10,3 +10,4 @@ aside { display: flex; flex-direction: column; gap: 1rem; padding: 0.25rem 1.25r
 
 .tools { display: flex; gap: 0.25rem; }
 .tools > :first-child { flex: 1; }
+.reminder { margin-top: auto; padding-top: 1rem; border-top: 1px solid var(--border); color: var(--muted-foreground); }

@@ -4,9 +4,11 @@ import widgets/shortcuts
 import ./bed_view { BedView, focus_plant }
 import ./cards { Blooms, CountsThrough, HintCard, Problem, Solved }
 import ./chooser { Onward }
+import ./help { Primer }
 import ./keys { Action }
 import ./levels { BedName }
 import ./picker { Picker }
+import ./progress
 import ./session { session }
 
 // `children` goes along the top. It's drawn here so that the keys work wherever the focus is.
@@ -108,4 +110,5 @@ view Advice(game: session) {
     <Problem board={game.board}/>
   }
   <CountsThrough board={game.board} spot={game.selected}/>
+  if progress.solved.is_empty() { <div class="reminder"><Primer/></div> }
 }

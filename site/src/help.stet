@@ -1,0 +1,137 @@
+// How to play: a short primer for the side of the bed, and a dialog with the rest.
+import icons { Icon }
+import widgets/dialog
+import widgets/shortcuts
+import ./bed { Line }
+import ./clues { Count, Counted }
+import ./genes { Gene, Pair, possible_offspring }
+import ./keys
+import ./notes { Note }
+import ./plant { PlantIcon }
+import ./pod { PodIcon }
+import ./tag { TagIcon }
+
+pub view Primer() {
+  <ul class="primer" aria-label="The rules in brief">
+    <li>
+      <PodIcon gene={:color} note={:one_of_each}/>
+      "Each pair takes one copy from each parent. A strong copy (P, T) hides a weak one (p, t)."
+    </li>
+    <li><SampleTag counted={:color} weak={3}/>"A tag counts the weak copies along its line."</li>
+  </ul>
+}
+
+pub view HelpButton() {
+  var is_open = false
+
+  <button class="ghost" aria-label="How to play" on.click={@is_open = true}>
+    <Icon name={icons.book_open}/><span class="wide-only">"How to play"</span>
+  </button>
+  if @is_open {
+    <dialog.Dialog class="help" aria-label="How to play" on.close={@is_open = false}>
+      <h2 tabindex="-1" autofocus>"How to play"</h2>
+      <p>
+        "Work out every plant's color pair and height pair. Each bed has one answer, and never needs a guess."
+      </p>
+      <Looks/>
+      <CrossingBench/>
+      <Tags/>
+      <Writing/>
+      <footer>
+        <button class="primary" on.click={@is_open = false}>"Back to the garden"</button>
+      </footer>
+    </dialog.Dialog>
+  }
+}
+
+view Looks() {
+  <h3>"A strong copy hides a weak one"</h3>
+  <p>"So a purple or a tall plant may be a carrier of a weak copy that doesn't show."</p>
+  <div class="looks">
+    for pair in Pair.all {
+      <figure>
+        <PlantIcon color={pair.look()} height={pair.look()}/>
+        <figcaption>
+          for gene in Gene.all {
+            <span>
+              <PodIcon gene={gene} note={Note.of_pair(pair)}/>{gene.look_name(pair.look())}
+            </span>
+          }
+        </figcaption>
+      </figure>
+    }
+  </div>
+}
+
+view CrossingBench() {
+  var left = Pair.carrier
+  var right = Pair.pure_weak
+
+  <h3>"Each plant takes one copy from each of the two above it"</h3>
+  <p>
+    "That goes for each gene separately, and the order in a pair never matters. Only what's possible counts, however unlikely it is. Try some parents:"
+  </p>
+  <div class="bench">
+    <Parent label="Left parent" pair={edit @left}/>
+    <Parent label="Right parent" pair={edit @right}/>
+    <div class="offspring" role="status">
+      "Their offspring can be"
+      for pair in possible_offspring(@left, @right) {
+        <PodIcon gene={:color} note={Note.of_pair(pair)}/>
+      }
+    </div>
+  </div>
+}
+
+view Parent(label: Str, edit pair: Pair) {
+  <div class="parent" role="group" aria-label={label}>
+    <small>{label}</small>
+    for choice in Pair.all {
+      note = Note.of_pair(choice)
+      <button
+        class="plain"
+        aria-label="{label} {note.spelled(:color)}"
+        aria-pressed={choice == @pair}
+        on.click={@pair = choice}
+      >
+        <PodIcon gene={:color} note={note}/>
+      </button>
+    }
+  </div>
+}
+
+view Tags() {
+  <h3>"Tags count the weak copies along a line"</h3>
+  <ul class="primer">
+    <li>
+      <SampleTag counted={:color} weak={3}/>
+      "There are three p's on this line. Pp has one, and pp has two."
+    </li>
+    <li>
+      <SampleTag counted={:both} weak={5}/>
+      "In larger beds: the p's and the t's together come to five."
+    </li>
+  </ul>
+}
+
+view SampleTag(counted: Counted, weak: Size) {
+  <TagIcon
+    count={Count { line: Line { direction: :across, number: 0 }, counted, weak }}
+    standing={:open}
+  />
+}
+
+view Writing() {
+  <h3>"Settle a plant, and it blooms"</h3>
+  <p>
+    "Pick a plant, and choose its pairs. If you know only one copy, note that. A plant with a pale name label was seen in flower, and what it showed is already written in."
+  </p>
+  <p>
+    "A plant blooms once both its pairs are filled in, right or wrong, and wilts if its parents couldn't have borne it. A hint will tell you if you've slipped."
+  </p>
+  <details class="wide-only">
+    <summary>"Keys"</summary>
+    <p>"1 to 5 choose the color pair, and Q to T the height pair."</p>
+    <shortcuts.Sheet commands={keys.general_commands()}/>
+  </details>
+}

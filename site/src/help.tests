@@ -1,0 +1,33 @@
+import test_tabs { css, open_tab }
+import ./playing { cottage_answer, fill_all, pairs_of, pods_in }
+
+with test_tabs
+
+test "the crossing bench shows every offspring that's possible" {
+  tab = open_tab("/")
+  tab.click("How to play")
+  expect pods_in(tab, ".offspring") == "Pp pp"
+  tab.click("Right parent Pp")
+  expect pods_in(tab, ".offspring") == "PP Pp pp"
+  tab.click("Left parent pp")
+  tab.click("Right parent PP")
+  expect pods_in(tab, ".offspring") == "Pp"
+}
+
+test "keys don't reach the bed while the help is open" {
+  tab = open_tab("/")
+  tab.click("How to play")
+  tab.press("1")
+  tab.press("escape")
+  expect pairs_of(tab, "A1") == "P? tt"
+  tab.press("1")
+  expect pairs_of(tab, "A1") == "PP tt"
+}
+
+test "the primer stays until a first bed is solved" {
+  tab = open_tab("/")
+  expect tab.count(css(".primer")) == 1
+  fill_all(tab, cottage_answer)
+  tab.click("Sow another")
+  expect tab.count(css(".primer")) == 0
+}
