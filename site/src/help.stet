@@ -131,7 +131,7 @@ view Writing() {
   </p>
   <details class="wide-only">
     <summary>"Keys"</summary>
-    <p>"1 to 5 choose the color pair, and Q to T the height pair."</p>
+    <p>"1 to 5 choose the color pair, and 6 to 0 the height pair."</p>
     <shortcuts.Sheet commands={keys.general_commands()}/>
   </details>
 }

@@ -9,10 +9,10 @@ pub type Action = move(Way) | choose(Gene, Note) | rub_out | hint | close_hint |
 // The notes, in the order of their buttons and keys. The three whole pairs come first.
 pub const choices = [Note.both_strong, :one_of_each, :both_weak, :one_strong, :one_weak]
 
-// Two rows of keys stand for the picker's two rows of buttons.
+// These are digits, since a letter under a button would look like one more gene.
 pub table choice_keys(gene: Gene) -> List<Keys> {
   :color  => ["1", "2", "3", "4", "5"]
-  :height => ["q", "w", "e", "r", "t"]
+  :height => ["6", "7", "8", "9", "0"]
 }
 
 pub fn commands() -> List<Command<Action>> { general_commands() + choice_commands() }

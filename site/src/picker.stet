@@ -29,7 +29,7 @@ pub view Picker(board: Board, spot: Spot, on.choose: (Gene, Note)) {
             on.click={on.choose((gene, note))}
           >
             <PodIcon gene={gene} note={note}/>
-            <kbd aria-hidden="true">{choice_keys(gene)[i].upper_ascii()}</kbd>
+            <kbd aria-hidden="true">{choice_keys(gene)[i]}</kbd>
           </button>
         }
       </div>

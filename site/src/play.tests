@@ -5,7 +5,7 @@ with test_tabs
 
 test "a bed can be filled in from the keyboard" {
   tab = open_tab("/")
-  for key in ["right", "1", "e", "down", "2", "w"] { tab.press(key) }
+  for key in ["right", "1", "8", "down", "2", "7"] { tab.press(key) }
   expect pairs_of(tab, "A2") == "PP tt" and pairs_of(tab, "B2") == "Pp Tt"
   expect tab.is_focused(css(plant("B2")))
 
