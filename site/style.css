@@ -5,6 +5,7 @@
 :root {
   --font-heading: "Iowan Old Style", "Palatino Linotype", Palatino, Georgia, "Liberation Serif", serif;
   --radius: 10px;
+  --font-size: 15px;
 
   --paper: light-dark(#fbf7ec, #1d1f1a);
   --lawn: light-dark(#dbe7bd, #22301f);
@@ -15,6 +16,7 @@
   --well: light-dark(#efe7d0, #33362c);
   --chosen: light-dark(#ffe9a3, #5c4d1c);
   --chosen-edge: light-dark(#a87400, #ffd968);
+  --secondary: var(--well);
   --pod-shell: #271a11;
   --tag: #f7e9c2;
   --tag-edge: #86683c;

@@ -31,7 +31,9 @@ view Page() {
     <header>
       <hgroup>
         <h1>"The Pea Garden Pedigree"</h1>
-        <p>"Each plant is the offspring of the two above it. Fill in every hidden pair."</p>
+        <p class.familiar={not progress.solved.is_empty()}>
+          "Each plant is the offspring of the two above it. Fill in every hidden pair."
+        </p>
       </hgroup>
       <BedNav name={@name}/>
       <HelpButton/>

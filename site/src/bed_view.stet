@@ -15,7 +15,7 @@ pub view BedView(board: Board, selected: Spot, hinted: [Site], on.select: Spot) 
   <svg
     class="bed"
     class.solved={board.is_solved()}
-    viewBox={layout.frame(@rows)}
+    viewBox={layout.view_box(@rows)}
     role="group"
     aria-label="The flower bed"
   >

@@ -9,3 +9,11 @@
 .solved { border-color: #6c9450; background: light-dark(#e9f3d4, #27391e); }
 .hint { border-color: #2a8fb8; background: light-dark(#e4f4fa, #17323d); }
 .words { display: grid; gap: 0.4rem; }
+.notice p { margin: 0; }
+
+/* Where there's little room, a notice goes next to the bed that it's about. */
+@media (max-width: 56rem) {
+  .hint { order: -1; }
+  .notice { padding: 0.5rem 0.75rem; }
+  .blooms { display: flex; align-items: center; gap: 0.75rem; white-space: nowrap; }
+}

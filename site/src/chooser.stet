@@ -21,7 +21,7 @@ pub view BedNav(name: BedName) {
     <button class="current" aria-haspopup="dialog" on.click={@is_choosing = true}>
       {name.title()}
       if progress.solved.has(name) {
-        <Icon name={icons.flower}/><span class="sr-only">", solved"</span>
+        <Icon name={icons.circle_check}/><span class="sr-only">", solved"</span>
       }
       <Icon name={icons.chevron_down}/>
     </button>

@@ -17,3 +17,8 @@ figcaption span { display: grid; grid-template-columns: 2.8rem auto; align-items
 .parent button { display: grid; place-items: center; min-height: 2.6rem; padding: 0.15rem; border: 2px solid transparent; border-radius: var(--radius); }
 .parent button[aria-pressed="true"] { border-color: var(--chosen-edge); background: var(--chosen); }
 .offspring { display: flex; flex-wrap: wrap; grid-column: 1 / -1; align-items: center; justify-content: center; gap: 0.4rem; }
+
+@media (max-width: 36rem) {
+  .looks { grid-template-columns: 1fr; }
+  figure { gap: 1.5rem; padding-block: 0.25rem; }
+}

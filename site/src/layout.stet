@@ -34,10 +34,19 @@ pub table pod_offset(gene: Gene) -> Point {
 
 pub fn pod(site: Site) -> Point { root(site.spot).plus(pod_offset(site.gene), 1.0) }
 
-// The drawing's viewBox, with room for the tags.
-pub fn frame(rows: Rows) -> Text {
-  (width, height) = (F64(rows - 1) * column_width, F64(rows - 1) * row_height)
-  "-112 -188 {width + 290.0} {height + 322.0}"
+// The drawing starts here, and is large enough to have room for the tags.
+const top_left = Point { x: -120.0, y: -196.0 }
+
+fn extent(rows: Rows) -> Point {
+  Point { x: F64(rows - 1) * column_width + 304.0, y: F64(rows - 1) * row_height + 340.0 }
+}
+
+pub fn view_box(rows: Rows) -> Text { "{top_left.text()} {extent(rows).text()}" }
+
+// How far across and down the drawing a plant is, from 0 to 1.
+pub fn fraction(spot: Spot, rows: Rows) -> Point {
+  offset = middle(spot).plus(top_left, -1.0)
+  Point { x: offset.x / extent(rows).x, y: offset.y / extent(rows).y }
 }
 
 // The edge of the soil, which is a triangle with round corners.

@@ -25,3 +25,9 @@ kbd { padding: 0; border: 0; background: none; box-shadow: none; color: var(--mu
 @media (hover: none) {
   kbd { display: none; }
 }
+
+@media (max-width: 56rem) {
+  .picker { gap: 0.35rem; }
+  h2 { font-size: 1.1rem; }
+  h3 { font-size: 0.9rem; }
+}

@@ -3,11 +3,26 @@ main { display: grid; grid-template: minmax(0, 1fr) / minmax(0, 1fr) 24rem; }
 aside { display: flex; flex-direction: column; gap: 1rem; padding: 0.25rem 1.25rem 1.25rem; overflow-y: auto; }
 
 .lawn {
-  padding: 0.75rem;
+  container-type: size;
+  overflow: hidden;
   border-start-end-radius: 1.5rem;
-  background: radial-gradient(ellipse at 50% 40%, var(--lawn) 45%, var(--lawn-shade));
+  background: url(./grass.svg), radial-gradient(ellipse at 50% 40%, var(--lawn) 45%, var(--lawn-shade));
 }
+
+.ground { width: 100cqw; height: 100cqh; }
 
 .tools { display: flex; gap: 0.25rem; }
 .tools > :first-child { flex: 1; }
 .reminder { margin-top: auto; padding-top: 1rem; border-top: 1px solid var(--border); color: var(--muted-foreground); }
+
+/* In a tall, narrow window the bed stays in sight, and the controls scroll beneath it. */
+@media (max-width: 56rem) and (orientation: portrait) {
+  main { grid-template: auto minmax(0, 1fr) / minmax(0, 1fr); }
+  .lawn { height: min(106vw, 54dvh); border-radius: 0; }
+  aside { gap: 0.6rem; padding: 0.6rem 0.75rem 1rem; }
+}
+
+@media (max-width: 56rem) and (orientation: landscape) {
+  main { grid-template-columns: minmax(0, 1fr) 20rem; }
+  aside { gap: 0.6rem; padding-inline: 0.75rem; }
+}

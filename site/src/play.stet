@@ -1,11 +1,14 @@
 // The screen for one bed: its drawing, and the controls beside it.
 import icons { Icon }
+import extra/zoomable { Zoom, Zoomable }
 import widgets/shortcuts
+import ./bed { Way }
 import ./bed_view { BedView, focus_plant }
 import ./cards { Blooms, CountsThrough, HintCard, Problem, Solved }
 import ./chooser { Onward }
 import ./help { Primer }
 import ./keys { Action }
+import ./layout
 import ./levels { BedName }
 import ./picker { Picker }
 import ./progress
@@ -15,13 +18,18 @@ import ./session { session }
 pub view Play(name: BedName, children: view()) {
   live game = session(name)
   var listener = shortcuts.Listener()
+  var zoom = Zoom.new()
+
+  fn move(way: Way) {
+    @game.move(way)
+    focus_plant(@game.selected)
+    at = layout.fraction(@game.selected, @game.board.rows())
+    @zoom = Zoom.new(scale: @zoom.scale, x: at.x, y: at.y)
+  }
 
   fn run(action: Action) {
     match action {
-      :move(way) => {
-        @game.move(way)
-        focus_plant(@game.selected)
-      }
+      :move(way) => move(way)
       :choose(gene, note) => @game.choose(gene, note)
       :rub_out => @game.rub_out()
       :hint => @game.ask_for_hint()
@@ -37,14 +45,7 @@ pub view Play(name: BedName, children: view()) {
   >
     children()
     <main>
-      <div class="lawn">
-        <BedView
-          board={@game.board}
-          selected={@game.selected}
-          hinted={@game.hint?.sites() else []}
-          on.select={@game.select(value)}
-        />
-      </div>
+      <Lawn game={@game} zoom={edit @zoom}/>
       <aside>
         <Blooms board={@game.board}/>
         if @game.board.is_solved() {
@@ -60,6 +61,26 @@ pub view Play(name: BedName, children: view()) {
         if not @game.board.is_solved() { <Advice game={@game}/> }
       </aside>
     </main>
+  </div>
+}
+
+view Lawn(game: session, edit zoom: Zoom) {
+  // A double click on a plant would zoom in, which someone with a mouse seldom means.
+  fn keep_from_frame(press: PointerEvent) {
+    if not press.touch and @zoom.scale == 1.0 { press.stop_propagation() }
+  }
+
+  <div class="lawn">
+    <Zoomable label="The garden" zoom={edit @zoom} fills most={3.0}>
+      <div class="ground" role="presentation" on.pointerdown={keep_from_frame(event)}>
+        <BedView
+          board={game.board}
+          selected={game.selected}
+          hinted={game.hint?.sites() else []}
+          on.select={game.select(value)}
+        />
+      </div>
+    </Zoomable>
   </div>
 }
 

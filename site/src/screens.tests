@@ -1,0 +1,62 @@
+// These need a real layout, so they run in Chromium.
+import test_tabs { BoundingBox, BrowserTab, css, open_blank_tab, open_tab, wait }
+import ./playing { pairs_of, plant, text_of }
+
+with test_tabs
+
+fn open_phone(address: Str) -> BrowserTab {
+  tab = open_blank_tab()
+  tab.add_touch_screen()
+  tab.visit(address)
+  tab.resize(390, 780)
+  tab
+}
+
+fn bottom(box: BoundingBox) -> F64 { box.y + box.height }
+
+fn selected(tab: BrowserTab) -> Text { text_of(tab, ".planting[aria-pressed=true] .name") }
+
+test "on a phone, the whole bed and its controls are in sight together" {
+  set_time_limit(120s)
+  tab = open_phone("/?bed=abbey-1")
+  expect not tab.overflows_horizontally(css("html"))
+  (lawn, tools) = (tab.bounding_box(css(".lawn")), tab.bounding_box(css(".tools")))
+  expect bottom(tab.bounding_box(css(plant("G1")))) < bottom(lawn) and bottom(tools) <= 780.0
+  expect tab.bounding_box(css(".bed")).width == 390.0
+
+  tab.click("How to play")
+  expect not tab.overflows_horizontally(css("dialog"))
+}
+
+test "a bed that's zoomed in still takes taps and keys, and stays zoomed in" {
+  set_time_limit(120s)
+  tab = open_phone("/?bed=abbey-1")
+  tab.click("Zoom in")
+  wait(1s)
+  width = tab.bounding_box(css(".soil")).width
+  tab.tap(css(plant("C3")))
+  tab.press("right")
+  tab.press("0")
+  wait(1s)
+  expect selected(tab) == "C4" and pairs_of(tab, "C4") == "?? ?t"
+  expect (tab.bounding_box(css(".soil")).width - width).abs() < 1.0
+}
+
+test "the arrows keep the selected plant in sight when the bed is zoomed in" {
+  set_time_limit(120s)
+  tab = open_tab("/?bed=abbey-1")
+  tab.click("Zoom in")
+  for _ in 0..6 { tab.press("down") }
+  wait(1s)
+  (tip, lawn) = (tab.bounding_box(css(plant("G1"))), tab.bounding_box(css(".lawn")))
+  expect selected(tab) == "G1" and lawn.y <= tip.y and bottom(tip) <= bottom(lawn) + 1.0
+}
+
+test "a double click on a plant only selects it" {
+  set_time_limit(120s)
+  tab = open_tab("/")
+  width = tab.bounding_box(css(".soil")).width
+  tab.double_click(css(plant("B2")))
+  wait(1s)
+  expect selected(tab) == "B2" and tab.bounding_box(css(".soil")).width == width
+}
