@@ -90,3 +90,9 @@ test "play goes on when the browser can't save" {
   fill_all(tab, cottage_answer)
   expect text_of(tab, ".blooms") == "10 of 10 in bloom"
 }
+
+test "clicking and typing at random never breaks the page" {
+  set_time_limit(120s)
+  tab = open_tab("/?bed=window-1")
+  tab.run_random_steps(200)
+}

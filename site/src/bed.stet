@@ -26,6 +26,15 @@ pub fn spots(rows: Rows) -> List<Spot> {
 
 // The two plants above this one, from left to right. A founder has none.
 pub fn Spot.parents(self) -> (Spot, Spot)? {
+  // Every plant below the top row has parents, and they're side by side in the row above.
+  claim if @is_in(most_rows) { (result is none) == (@row == 0) }
+  claim if result is some((left, right)) {
+    left.row + 1 == @row
+      and right.row == left.row
+      and left.place == @place
+      and right.place == @place + 1
+  }
+
   row = try Position.of(@row - 1)
   next_place = try Position.of(@place + 1)
   (Spot { row, place: @place }, Spot { row, place: next_place })
@@ -115,3 +124,6 @@ pub fn Chart.at(self, site: Site) -> read T { @cells[site.index()] }
 pub fn Chart.set(edit self, site: Site, take value: T) { @cells[site.index()] = value }
 
 fn Site.index(self) -> Int { (@spot.row * most_rows + @spot.place) * 2 + Int(@gene) }
+
+// No two sites share a cell.
+claim every a: Site, b: Site { (a.index() == b.index()) == (a == b) }

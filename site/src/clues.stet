@@ -34,6 +34,10 @@ pub fn Counted.genes(self) -> List<Gene> { Gene.all.filter(gene => @includes(gen
 pub data Count { line: Line, counted: Counted, weak: Size }
 
 pub fn Count.sites(self, rows: Rows) -> List<Site> {
+  claim every site: Site {
+    result.has(site) == (site.spot.is_in(rows) and @covers(site))
+  }
+
   bed.sites_at(@line.spots(rows), @counted.genes())
 }
 

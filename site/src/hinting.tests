@@ -38,3 +38,25 @@ test "a hint stays while the player looks around, and goes when the notes change
   tab.click("Hint")
   expect tab.is_visible("Tell me more")
 }
+
+test "a what-if is explained step by step, and the hints go on to the end of the bed" {
+  set_time_limit(120s)
+  tab = open_tab("/?bed=cloister-1")
+  var what_ifs = List<Text>()
+  while not tab.is_disabled("Hint") {
+    tab.press("h")
+    tab.click("Tell me more")
+    if text_of(tab, ".hint p").starts_with("Suppose") { what_ifs.push(text_of(tab, ".hint p")) }
+    tab.click("Write it in")
+  }
+
+  expect what_ifs.map(words => words.split_text(" | ").list()) == [
+    [
+      "Suppose A6 is PP.",
+      "A6 is PP and must hand down a P. Then B5 is Pp.",
+      "The line from A6 to F1 holds 9 weak color copies, but its plants have room for only 8.",
+      "That can't be, so A6 is Pp.",
+    ],
+  ]
+  expect text_of(tab, ".blooms") == "21 of 21 in bloom"
+}
