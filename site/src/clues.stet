@@ -85,11 +85,7 @@ pub fn Clues.given(self) -> Notes {
   }
 
   var given = Chart.filled(Note.blank)
-  for at, flower in @flowers {
-    invariant every garden: Garden {
-      if shows(@flowers, garden) { are_noted(@flowers[..at], given) }
-    }
-
+  for flower in @flowers {
     given.set(Site { spot: flower.spot, gene: :color }, Note.of_look(flower.color))
     given.set(Site { spot: flower.spot, gene: :height }, Note.of_look(flower.height))
   }

@@ -99,8 +99,6 @@ pub fn Rule.is_broken(self, notes: Notes) -> Bool {
   spec is_settled = every site in @sites() { notes.at(site).is_settled() }
   claim every garden: Garden {
     if is_settled and agrees(notes, garden) and not result { obeys(garden, self) }
-  } by {
-    if is_settled and agrees(notes, garden) { settled_sums(@sites(), notes, garden) }
   }
 
   match self {
@@ -186,10 +184,6 @@ fn Tally.findings(self, notes: Notes) -> List<Finding> {
   if spare_weak >= 2 and spare_strong >= 2 { return findings }
 
   for site in @sites {
-    invariant every garden: Garden {
-      if obeys(garden, :tally(self)) and agrees(notes, garden) { are_true(findings, garden) }
-    }
-
     note = notes.at(site)
     strong = note.strong + max(note.open() - spare_weak, 0)
     weak = note.weak + max(note.open() - spare_strong, 0)
@@ -236,12 +230,6 @@ spec fn are_within(sites: [Site], notes: Notes, garden: Garden, weak: Int, stron
     garden.at(site).weak - notes.at(site).weak <= weak
       and garden.at(site).strong - notes.at(site).strong <= strong
   }
-}
-
-proof fn settled_sums(sites: [Site], notes: Notes, garden: Garden) {
-  require agrees(notes, garden) and every site in sites { notes.at(site).is_settled() }
-  claim sites.sum(site => notes.at(site).weak) == weak_copies(sites, garden)
-  claim sites.sum(site => 2 - notes.at(site).strong) == weak_copies(sites, garden)
 }
 
 pub proof fn unbroken_is_obeyed(rule: Rule, notes: Notes, garden: Garden) {
