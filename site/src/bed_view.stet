@@ -101,7 +101,7 @@ view CountedLine(board: Board, line: Line, is_lit: Bool) {
   live rows = board.rows()
   live tallies = board.tallies_on(line)
   live at = layout.tag(line, @rows)
-  live label = @tallies.map(tally => wording.count_sentence(tally.count, @rows)).join(" ")
+  live label = @tallies.map(tally => "{wording.holds(tally.count, @rows)}.").join(" ")
 
   <g
     class="line"

@@ -1,9 +1,22 @@
 .counts { display: grid; gap: 0.15rem; margin: 0; padding: 0; list-style: none; }
 .counts:empty { display: none; }
 .counts li { display: flex; align-items: center; gap: 0.5rem; margin: 0; }
-.counts small { margin-inline-start: auto; color: var(--muted-foreground); font-size: 0.9rem; white-space: nowrap; }
 
-.notice { display: grid; gap: 0.6rem; padding: 0.8rem 1rem; border: 1px solid; border-radius: var(--radius); }
+.counts small {
+  margin-inline-start: auto;
+  color: var(--muted-foreground);
+  font-size: 0.9rem;
+  white-space: nowrap;
+}
+
+.notice {
+  display: grid;
+  gap: 0.6rem;
+  padding: 0.8rem 1rem;
+  border: 1px solid;
+  border-radius: var(--radius);
+}
+
 .notice h2 { font-size: 1.3rem; }
 .problem { border-color: #c0341d; background: light-dark(#ffe9e2, #44211a); }
 .solved { border-color: #6c9450; background: light-dark(#e9f3d4, #27391e); }

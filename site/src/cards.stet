@@ -65,7 +65,8 @@ pub view Solved(board: Board, children: view()) {
   <section class="notice solved" role="status">
     <h2>"The whole bed is in bloom"</h2>
     <p>
-      "Every pair is right. {board.carriers()} of its {bed.spots(board.rows()).size} plants were hiding a weak copy."
+      "Every pair is right. {board.carriers()} of its {bed.spots(board.rows()).size} plants "
+      "were hiding a weak copy."
     </p>
     children()
   </section>

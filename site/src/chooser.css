@@ -1,9 +1,19 @@
 nav { display: flex; align-items: center; gap: 0.15rem; }
-.current { font: 600 1.05rem var(--font-heading); font-variant-numeric: lining-nums; white-space: nowrap; }
+
+.current {
+  font: 600 1.05rem var(--font-heading);
+  font-variant-numeric: lining-nums;
+  white-space: nowrap;
+}
 
 .chooser { width: min(56rem, 94vw); max-width: none; background: var(--paper); }
 .chooser h2 { margin-bottom: 1rem; font-size: 1.6rem; }
-.packets { display: grid; grid-template-columns: repeat(auto-fit, minmax(8.5rem, 1fr)); gap: 0.75rem; }
+
+.packets {
+  display: grid;
+  grid-template-columns: repeat(auto-fit, minmax(8.5rem, 1fr));
+  gap: 0.75rem;
+}
 
 .packet {
   display: grid;
@@ -37,6 +47,13 @@ nav { display: flex; align-items: center; gap: 0.15rem; }
 @media (max-width: 36rem) {
   nav > :not(.current) { display: none; }
   .packets { grid-template-columns: 1fr; gap: 0.5rem; }
-  .packet { grid-template: auto auto auto / 4.5rem 1fr; gap: 0 0.75rem; border-top-width: 0.35rem; text-align: start; }
+
+  .packet {
+    grid-template: auto auto auto / 4.5rem 1fr;
+    gap: 0 0.75rem;
+    border-top-width: 0.35rem;
+    text-align: start;
+  }
+
   .packet svg { grid-row: span 3; }
 }

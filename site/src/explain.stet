@@ -5,7 +5,7 @@ import ./hints { Hint }
 import ./notes { Note, Notes }
 import ./rules { Cross, Finding, Rule, Tally }
 import ./solver { Deduction, Step, with_findings }
-import ./wording { capitalized, line_name, plant_name, weak_copies }
+import ./wording { holds, line_name, plant_name }
 
 // Says where to look, without giving anything away.
 pub fn nudge(hint: Hint, rows: Rows) -> Text {
@@ -16,7 +16,10 @@ pub fn nudge(hint: Hint, rows: Rows) -> Text {
         "Compare the {cross.offspring.gene.name} of {name(cross.offspring)} with its parents'."
       :tally(tally) => "Count along {line_name(tally.count.line, rows)}."
     }
-    :deduction(:what_if(supposed, _, _)) => "No one clue is enough now. What if {name(supposed.site)} were {supposed.note.spelled(supposed.site.gene)}?"
+    :deduction(:what_if(supposed, _, _)) => {
+      pair = supposed.note.spelled(supposed.site.gene)
+      "No one clue is enough now. What if {name(supposed.site)} were {pair}?"
+    }
   }
 }
 
@@ -43,7 +46,7 @@ fn reason(step: Step, notes: Notes, rows: Rows) -> Text {
   match step.rule {
     :cross(cross) if step.findings[0].site == cross.offspring => reason_down(cross, notes)
     :cross(cross) => reason_up(cross, notes)
-    :tally(tally) => "{holds(tally, rows)}, {reason_along(tally, notes)}."
+    :tally(tally) => "{holds(tally.count, rows)}, {reason_along(tally, notes)}."
   }
 }
 
@@ -64,7 +67,8 @@ fn reason_up(cross: Cross, notes: Notes) -> Text {
 
   parent = if only_allele(notes.at(cross.left)) is none { cross.right } else { cross.left }
   traced = gene.letter(if notes.at(parent) == :both_strong { :weak } else { :strong })
-  "{name(cross.offspring)} has a {traced} that can't have come from {name(parent)}, which is {notes.at(parent).spelled(gene)}."
+  source = "{name(parent)}, which is {notes.at(parent).spelled(gene)}"
+  "{name(cross.offspring)} has a {traced} that can't have come from {source}."
 }
 
 fn reason_along(tally: Tally, notes: Notes) -> Str {
@@ -88,7 +92,7 @@ table only_allele(note: Note) -> Allele? {
 pub fn problem(rule: Rule, notes: Notes, rows: Rows) -> Text {
   match rule {
     :cross(cross) => cross_problem(cross, notes)
-    :tally(tally) => "{holds(tally, rows)}, but {tally_problem(tally, notes)}."
+    :tally(tally) => "{holds(tally.count, rows)}, but {tally_problem(tally, notes)}."
   }
 }
 
@@ -96,9 +100,10 @@ fn cross_problem(cross: Cross, notes: Notes) -> Text {
   (left, right, offspring) =
     (notes.at(cross.left), notes.at(cross.right), notes.at(cross.offspring))
   if left == right {
-    missing: Allele = if left == :both_strong { :weak } else { :strong }
+    gene = cross.offspring.gene
+    missing = gene.letter(if left == :both_strong { :weak } else { :strong })
     parents = "its parents {name(cross.left)} and {name(cross.right)}"
-    return "{name(cross.offspring)} has a {cross.offspring.gene.letter(missing)}, but {parents} are both {left.spelled(cross.left.gene)}."
+    return "{name(cross.offspring)} has a {missing}, but {parents} are both {left.spelled(gene)}."
   }
 
   opposite: Note = if offspring == :both_weak { :both_strong } else { :both_weak }
@@ -118,11 +123,6 @@ fn tally_problem(tally: Tally, notes: Notes) -> Text {
 // How far a count has got, such as "1 of 3 found".
 pub fn progress(tally: Tally, notes: Notes) -> Text {
   "{tally.written_weak(notes)} of {tally.count.weak} found"
-}
-
-fn holds(tally: Tally, rows: Rows) -> Text {
-  count = tally.count
-  capitalized("{line_name(count.line, rows)} holds {weak_copies(count.weak, count.counted)}")
 }
 
 fn statuses(findings: [Finding]) -> Text {

@@ -31,7 +31,8 @@ pub view HelpButton() {
     <dialog.Dialog class="help" aria-label="How to play" on.close={@is_open = false}>
       <h2 tabindex="-1" autofocus>"How to play"</h2>
       <p>
-        "Work out every plant's color pair and height pair. Each bed has one answer, and never needs a guess."
+        "Work out every plant's color pair and height pair. "
+        "Each bed has one answer, and never needs a guess."
       </p>
       <Looks/>
       <CrossingBench/>
@@ -69,7 +70,8 @@ view CrossingBench() {
 
   <h3>"Each plant takes one copy from each of the two above it"</h3>
   <p>
-    "That goes for each gene separately, and the order in a pair never matters. Only what's possible counts, however unlikely it is. Try some parents:"
+    "That goes for each gene separately, and the order in a pair never matters. "
+    "Only what's possible counts, however unlikely it is. Try some parents:"
   </p>
   <div class="bench">
     <Parent label="Left parent" pair={edit @left}/>
@@ -124,10 +126,13 @@ view SampleTag(counted: Counted, weak: Size) {
 view Writing() {
   <h3>"Settle a plant, and it blooms"</h3>
   <p>
-    "Pick a plant, and choose its pairs. If you know only one copy, note that. A plant with a pale name label was seen in flower, and what it showed is already written in."
+    "Pick a plant, and choose its pairs. If you know only one copy, note that. "
+    "A plant whose name is on a pale label was seen in flower, "
+    "and what it showed is already written in."
   </p>
   <p>
-    "A plant blooms once both its pairs are filled in, right or wrong, and wilts if its parents couldn't have borne it. A hint will tell you if you've slipped."
+    "A plant blooms once both its pairs are filled in, right or wrong, "
+    "and wilts if its parents couldn't have borne it. A hint will tell you if you've slipped."
   </p>
   <details class="wide-only">
     <summary>"Keys"</summary>

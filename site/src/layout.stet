@@ -61,7 +61,12 @@ pub fn outline(rows: Rows) -> Text {
   out_left = Point { ..out_right, x: -out_right.x }
   out_top = Point { x: 0.0, y: -1.0 }
 
-  "M{corner(left, out_left, out_top)}L{corner(right, out_top, out_right)}L{corner(tip, out_right, out_left)}Z"
+  corners = [
+    corner(left, out_left, out_top),
+    corner(right, out_top, out_right),
+    corner(tip, out_right, out_left),
+  ]
+  "M{corners.join("L")}Z"
 }
 
 fn corner(center: Point, from: Point, to: Point) -> Text {

@@ -17,10 +17,22 @@ small { color: var(--muted-foreground); font: 400 0.85rem var(--font-sans); lett
 
 .choice.half { background: none; border-color: var(--well); }
 .choice:hover:enabled { border-color: var(--tag-edge); }
-.choice[aria-pressed="true"], .choice[aria-pressed="true"]:hover { border-color: var(--chosen-edge); background: var(--chosen); }
+
+.choice[aria-pressed="true"], .choice[aria-pressed="true"]:hover {
+  border-color: var(--chosen-edge);
+  background: var(--chosen);
+}
+
 .choice:disabled { opacity: 0.25; }
 
-kbd { padding: 0; border: 0; background: none; box-shadow: none; color: var(--muted-foreground); font: 0.7rem/1.2 var(--font-sans); }
+kbd {
+  padding: 0;
+  border: 0;
+  background: none;
+  box-shadow: none;
+  color: var(--muted-foreground);
+  font: 0.7rem/1.2 var(--font-sans);
+}
 
 @media (hover: none) {
   kbd { display: none; }

@@ -15,7 +15,8 @@ pub view Picker(board: Board, spot: Spot, on.choose: (Gene, Note)) {
         <h3>
           {wording.capitalized(gene.name)}
           <small>
-            " {gene.letter(:strong)} {gene.look_name(:strong)} hides {gene.letter(:weak)} {gene.look_name(:weak)}"
+            " {gene.letter(:strong)} {gene.look_name(:strong)}"
+            " hides {gene.letter(:weak)} {gene.look_name(:weak)}"
           </small>
         </h3>
         for i, note in choices key i {

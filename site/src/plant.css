@@ -1,6 +1,18 @@
 .plant { stroke-linecap: round; stroke-linejoin: round; }
-.plant[data-color="strong"] { --banner: #c99af0; --wing: #8b3fc7; --streak: #9d5ed6; --keel: #e9d3fb; }
-.plant[data-color="weak"] { --banner: #fffdf6; --wing: #ebe6d2; --streak: #cfd6b0; --keel: #c9dc9a; }
+
+.plant[data-color="strong"] {
+  --banner: #c99af0;
+  --wing: #8b3fc7;
+  --streak: #9d5ed6;
+  --keel: #e9d3fb;
+}
+
+.plant[data-color="weak"] {
+  --banner: #fffdf6;
+  --wing: #ebe6d2;
+  --streak: #cfd6b0;
+  --keel: #c9dc9a;
+}
 
 .mound { fill: #000; opacity: 0.22; }
 .cane { stroke: #d9b777; stroke-width: 3; }

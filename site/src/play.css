@@ -1,6 +1,13 @@
 .page { display: grid; grid-template: auto minmax(0, 1fr) / minmax(0, 1fr); height: 100dvh; }
 main { display: grid; grid-template: minmax(0, 1fr) / minmax(0, 1fr) 24rem; }
-aside { display: flex; flex-direction: column; gap: 1rem; padding: 0.25rem 1.25rem 1.25rem; overflow-y: auto; }
+
+aside {
+  display: flex;
+  flex-direction: column;
+  gap: 1rem;
+  padding: 0.25rem 1.25rem 1.25rem;
+  overflow-y: auto;
+}
 
 .lawn {
   container-type: size;
@@ -13,7 +20,13 @@ aside { display: flex; flex-direction: column; gap: 1rem; padding: 0.25rem 1.25r
 
 .tools { display: flex; gap: 0.25rem; }
 .tools > :first-child { flex: 1; }
-.reminder { margin-top: auto; padding-top: 1rem; border-top: 1px solid var(--border); color: var(--muted-foreground); }
+
+.reminder {
+  margin-top: auto;
+  padding-top: 1rem;
+  border-top: 1px solid var(--border);
+  color: var(--muted-foreground);
+}
 
 /* In a tall, narrow window the bed stays in sight, and the controls scroll beneath it. */
 @media (max-width: 56rem) and (orientation: portrait) {

@@ -11,4 +11,10 @@
 .pea[data-copy="weak"] circle { fill: var(--pale); }
 .pea[data-copy="weak"] text { fill: var(--dark); font-style: italic; }
 
-.pod-icon { display: inline-block; width: 100%; max-width: 3.5rem; height: auto; vertical-align: middle; }
+.pod-icon {
+  display: inline-block;
+  width: 100%;
+  max-width: 3.5rem;
+  height: auto;
+  vertical-align: middle;
+}

@@ -6,7 +6,7 @@ import ./bed { Chart, Rows, Site }
 import ./clues { Clues, Count, Counted, Flower, weak_copies }
 import ./genes { Allele, Gene, Pair }
 import ./levels { BedName, Level }
-import ./notes { Garden, Notes }
+import ./notes { Garden }
 import ./puzzle { Puzzle }
 import ./rules { rules_of }
 import ./solver { Reasoning }

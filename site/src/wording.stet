@@ -1,8 +1,8 @@
 // How the page names plants, lines and counts.
 import ./bed { Line, Site, Spot }
 import ./board { Board }
-import ./clues { Count, Counted, Flower }
-import ./genes { Allele, Gene }
+import ./clues { Count, Counted }
+import ./genes { Gene }
 
 // Rows have letters and places have numbers, so the first founder is A1.
 pub fn plant_name(spot: Spot) -> Text { "{row_letter(spot.row)}{spot.place + 1}" }
@@ -15,16 +15,16 @@ pub fn line_name(line: Line, rows: bed.Rows) -> Text {
   "the line from {plant_name(spots[0])} to {plant_name(spots[spots.size - 1])}"
 }
 
-// Such as "3 weak color copies".
-pub fn weak_copies(number: Int, counted: Counted) -> Text {
+fn weak_copies(number: Int, counted: Counted) -> Text {
   match counted {
     :color | :height => number.with_noun("weak {counted.name} copy", "weak {counted.name} copies")
     :both => "{number.with_noun("weak copy", "weak copies")} of the two genes together"
   }
 }
 
-pub fn count_sentence(count: Count, rows: bed.Rows) -> Text {
-  capitalized("{line_name(count.line, rows)} holds {weak_copies(count.weak, count.counted)}.")
+// Such as "Row A holds 3 weak color copies".
+pub fn holds(count: Count, rows: bed.Rows) -> Text {
+  capitalized("{line_name(count.line, rows)} holds {weak_copies(count.weak, count.counted)}")
 }
 
 // What the player was shown of a plant.
