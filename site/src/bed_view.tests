@@ -84,3 +84,16 @@ test "a full bed with a wrong count isn't solved, and says why" {
     == "Every pair is right. 6 of its 10 plants were hiding a weak copy."
   expect text_of(tab, ".blooms") == "10 of 10 in bloom" and tab.count(css(".bee")) == 4
 }
+
+test "the plants that were seen in flower have pale labels, even after others bloom" {
+  tab = open_tab("/")
+  fill(tab, "A2", "PP tt")
+  expect tab.texts(css(".name.seen")) == ["A1", "A3", "A4", "B1", "B2", "B3", "D1"]
+}
+
+test "the lines through the selected plant are lit" {
+  tab = open_tab("/")
+  fill(tab, "B2", "")
+  expect tab.attribute(css(".line.lit"), "aria-label")
+    == "The line from A2 to C2 holds 2 weak color copies."
+}

@@ -1,6 +1,6 @@
 // These need a real layout, so they run in Chromium.
 import test_tabs { BoundingBox, BrowserTab, css, open_blank_tab, open_tab, wait }
-import ./playing { pairs_of, plant, text_of }
+import ./playing { fill, pairs_of, plant, text_of }
 
 with test_tabs
 
@@ -59,4 +59,33 @@ test "a double click on a plant only selects it" {
   tab.double_click(css(plant("B2")))
   wait(1s)
   expect selected(tab) == "B2" and tab.bounding_box(css(".soil")).width == width
+}
+
+fn middle(tab: BrowserTab, selector: Str) -> (F64, F64) {
+  box = tab.bounding_box(css(selector))
+  (box.x + box.width / 2.0, box.y + box.height / 2.0)
+}
+
+test "a tag stands in line with the plants that it names" {
+  set_time_limit(120s)
+  tab = open_tab("/")
+  for (words, near, far) in [
+    ("Row C", "C2", "C1"), ("A2 to C2", "A2", "C2"), ("A1 to D1", "A1", "D1"),
+  ] {
+    (x, y) = middle(tab, ".line[aria-label*='{words}'] .tag")
+    (near_x, near_y) = middle(tab, "{plant(near)} .plot")
+    (far_x, far_y) = middle(tab, "{plant(far)} .plot")
+    turn = (near_y - y).atan2(near_x - x) - (far_y - y).atan2(far_x - x)
+    expect turn.sin().abs() < 0.02
+  }
+}
+
+test "a hint's ring goes round the pair that it's about" {
+  set_time_limit(120s)
+  tab = open_tab("/")
+  fill(tab, "C2", "Pp tt")
+  tab.click("Hint")
+  (x, y) = middle(tab, ".hinted")
+  (pod_x, pod_y) = middle(tab, "{plant("C2")} .pod:has([data-gene=height])")
+  expect (x - pod_x).abs() < 2.0 and (y - pod_y).abs() < 2.0
 }
