@@ -49,6 +49,14 @@ test "a solved bed is counted once, and the chooser moves on from it" {
   expect text_of(tab, ".current") == "Cottage plot 2" and tab.count(role(:dialog)) == 0
 }
 
+test "Sow another leads to the next bed that isn't solved" {
+  tab = open_tab("/")
+  tab.store(:local, "progress", `{"solved":[{"level":"cottage","number":2}]}`)
+  fill_all(tab, cottage_answer)
+  tab.click("Sow another")
+  expect text_of(tab, ".current") == "Cottage plot 3"
+}
+
 test "leaving a large bed for a small one leaves its selection and its hint behind" {
   tab = open_tab("/?bed=abbey-1")
   fill(tab, "G1", "")

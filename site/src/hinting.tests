@@ -45,6 +45,7 @@ test "a what-if is explained step by step, and the hints go on to the end of the
   var what_ifs = List<Text>()
   while not tab.is_disabled("Hint") {
     tab.press("h")
+    expect tab.count(css(".hinted")) >= 1
     tab.click("Tell me more")
     if text_of(tab, ".hint p").starts_with("Suppose") { what_ifs.push(text_of(tab, ".hint p")) }
     tab.click("Write it in")

@@ -132,3 +132,8 @@ test "a tag points along its line, through the middle of each of its plants" {
     }
   }
 }
+
+test "a runner comes down from each parent to the plant's root" {
+  expect runners(Spot { row: 1, place: 0 })
+    == "M0 30V78Q0 130 69.0 134.0M138 30V78Q138 130 69.0 134.0"
+}

@@ -89,3 +89,11 @@ test "a hint's ring goes round the pair that it's about" {
   (pod_x, pod_y) = middle(tab, "{plant("C2")} .pod:has([data-gene=height])")
   expect (x - pod_x).abs() < 2.0 and (y - pod_y).abs() < 2.0
 }
+
+test "a tall plant stands well above a short one, and that above a seedling" {
+  set_time_limit(120s)
+  tab = open_tab("/")
+  wait(1s)
+  heights = ["A4", "A1", "A2"].map(name => tab.bounding_box(css("{plant(name)} .stem")).height)
+  expect heights[0] > heights[1] * 2.0 and heights[1] > heights[2]
+}
