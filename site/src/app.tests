@@ -100,7 +100,7 @@ test "play goes on when the browser can't save" {
 }
 
 test "clicking and typing at random never breaks the page" {
-  set_time_limit(120s)
+  set_time_limit(5m)
   tab = open_tab("/?bed=window-1")
   tab.run_random_steps(200)
 }

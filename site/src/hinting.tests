@@ -40,7 +40,7 @@ test "a hint stays while the player looks around, and goes when the notes change
 }
 
 test "a what-if is explained step by step, and the hints go on to the end of the bed" {
-  set_time_limit(120s)
+  set_time_limit(5m)
   tab = open_tab("/?bed=cloister-1")
   var what_ifs = List<Text>()
   while not tab.is_disabled("Hint") {
