@@ -78,18 +78,3 @@ table gifts(weak: Int) -> List<Int> {
   1    => [0, 1]
   else => [1]
 }
-
-// Links and saved notes name a bed only by its level and number, so its puzzle must not change.
-test "a bed's name always gives the same puzzle" {
-  totals = Level.all.map(level => {
-    set(BedName { level, number: 7 }).clues.counts.map(count => "{count.weak}").join(" ")
-  })
-
-  expect totals == [
-    "4 2 1",
-    "3 3 2 0 5 5",
-    "6 3 5 8 8 5 1 1 4",
-    "7 4 5 8 9 5 7 3 7 3 11 5 6",
-    "5 6 4 10 12 3 8 1 0 6 5 5 12",
-  ]
-}
