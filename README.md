@@ -55,8 +55,8 @@ All of that is about the rules as `fits` states them in clues.stet, and about ca
 
 ## What's only tested
 
-- Which plants lie on each line, and that `fits` means what the brief does. For the three smaller
-  levels, a plain search that shares no reasoning with the solver finds the same single answer.
+- Which plants lie on each line, and that `fits` means what the brief does. In 20 beds of each level,
+  a plain search that shares no code with the game finds the same single answer.
 - That the setter finishes, that its beds suit their level, and that no count could be spared. The
   tests try a sample. All 49,995 beds were also set once by hand, and the setter finished each.
 - That there's always a next hint, and that the words of a hint match its reasoning.

@@ -1,3 +1,5 @@
+import ./plain
+
 fn pairs_of(places: [Spot]) -> List<(Int, Int)> { places.map(spot => (spot.row, spot.place)) }
 
 test "a bed narrows by one plant in each row" {
@@ -30,5 +32,17 @@ test "the arrows stop at the edges, and up undoes down" {
   expect Spot { row: 0, place: 3 }.moved(:down, 4) == Spot { row: 1, place: 2 }
   for spot in [Spot { row: 0, place: 2 }, Spot { row: 1, place: 2 }] {
     expect spot.moved(:down, 7).moved(:up, 7) == spot
+  }
+}
+
+test "in a bed of any size, each line has the plants that a walk along it meets, in that order" {
+  for rows in 2..=most_rows {
+    for direction in Direction.all {
+      for number in 0..most_rows {
+        line = Line { direction, number }
+        met = plain.walk(line, rows)
+        expect pairs_of(line.spots(rows)) == met and lines(rows).has(line) == (met.size >= 2)
+      }
+    }
   }
 }
