@@ -28,7 +28,9 @@ kept in the browser.
 - Every plant below the top row takes exactly one copy of each gene from each parent. The order
   within a pair never matters, and a strong copy hides a weak one.
 - Deductions rest on what's possible, and never on likely ratios.
-- The setter adds counts until no pair is undecided, and then takes out those that aren't needed.
+- The setter adds counts until no pair is undecided, and then takes out any that the level's own
+  reasoning can do without. Someone who reasons more deeply may not need all that are left: in some
+  beds, such as `cottage-3`, the answer is still the only one with a count taken away.
 
 The brief left these open:
 
@@ -57,8 +59,8 @@ All of that is about the rules as `fits` states them in clues.stet, and about ca
 
 - Which plants lie on each line, and that `fits` means what the brief does. In 20 beds of each level,
   a plain search that shares no code with the game finds the same single answer.
-- That the setter finishes, that its beds suit their level, and that no count could be spared. The
-  tests try a sample. All 49,995 beds were also set once by hand, and the setter finished each.
+- That the setter finishes, that its beds suit their level, and that the level's own reasoning
+  needs every count. The tests try a sample. All 49,995 beds were also set once by hand, and the setter finished each.
 - That there's always a next hint, and that the words of a hint match its reasoning.
 - Everything that's drawn or clicked: blooming and wilting, the tags and totals, the keys, undo,
   saving, two tabs at once, zooming, and the layout on a phone.

@@ -91,7 +91,8 @@ fn true_counts(garden: Garden, level: Level, edit rng: Rng) -> List<Count> {
   counts
 }
 
-// A later count often makes an earlier one needless.
+// A later count often makes an earlier one needless. One that stays is needed for this much
+// reasoning, though the answer may be the only one even without it.
 fn drop_spare_counts(edit clues: Clues, garden: Garden, reasoning: Reasoning) {
   for at in reverse 0..clues.counts.size {
     count = clues.counts.remove(at)

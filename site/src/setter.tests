@@ -15,7 +15,10 @@ test "every level's beds are as it describes them" {
   }
 }
 
-test "no count could be spared, and no line has more than two" (level: Level, number: Number) {
+test "a level's reasoning needs each count, and no line has over two" (
+  level: Level,
+  number: Number,
+) {
   set_time_limit(120s)
   puzzle = set(BedName { level, number })
   for at, count in puzzle.clues.counts {
@@ -24,6 +27,17 @@ test "no count could be spared, and no line has more than two" (level: Level, nu
     expect Puzzle.checked(fewer, puzzle.answer, level.reasoning()) is none
     expect fewer.counts.count(other => other.line == count.line) <= 1
   }
+}
+
+test "a count that the level's reasoning needs may still not be needed for a single answer" {
+  clues = set(BedName { level: :cottage, number: 3 }).clues
+  is_spare = List.filled_by(clues.counts.size, at => {
+    var fewer = copy clues
+    _ = fewer.counts.remove(at)
+    plain.answers(fewer).size == 1
+  })
+
+  expect is_spare.find(true) == 2 and is_spare.count(spare => spare) == 1
 }
 
 test "a plain search finds one answer, and it's the setter's" {
