@@ -15,6 +15,7 @@ pub fn Spot.is_in(self, rows: Rows) -> Bool { @row + @place < rows }
 // The spots of a bed, in reading order.
 pub fn spots(rows: Rows) -> List<Spot> {
   claim every spot: Spot { result.has(spot) == spot.is_in(rows) }
+  claim result.all_distinct(spot => spot)
 
   var found = List<Spot>()
   for row in 0..rows {
@@ -72,16 +73,47 @@ pub fn Line.passes(self, spot: Spot) -> Bool {
   }
 }
 
-pub fn Line.spots(self, rows: Rows) -> List<Spot> { spots(rows).filter(spot => @passes(spot)) }
+// The pedigree alone says who is on a line. A line across is one generation. A slanting line starts
+// at its founder, and takes in the offspring of each of its plants on the side that it leans to.
+claim every line: Line, spot: Spot {
+  if spot.is_in(most_rows) {
+    line.passes(spot) == match (line.direction, spot.parents()) {
+      (:across, none) => line.number == 0
+      (:across, some((left, _))) =>
+        line.number > 0 and Line { ..line, number: line.number - 1 }.passes(left)
+      (:down_right | :down_left, none) => spot.place == line.number
+      (:down_right, some((left, _))) => line.passes(left)
+      (:down_left, some((_, right))) => line.passes(right)
+    }
+  }
+}
 
-// The lines that have two plants or more. A count of a single plant would give it away.
+pub fn Line.spots(self, rows: Rows) -> List<Spot> {
+  claim every spot: Spot { result.has(spot) == (spot.is_in(rows) and @passes(spot)) }
+  claim result.all_distinct(spot => spot)
+
+  spots(rows).filter(spot => @passes(spot))
+}
+
+// Whether a bed has two plants or more on this line. A count of a single plant would give it away.
+pub fn Line.is_in(self, rows: Rows) -> Bool {
+  if @direction == :down_left { 1 <= @number < rows } else { @number < rows - 1 }
+}
+
 pub fn lines(rows: Rows) -> List<Line> {
-  var found = List<Line>()
-  for direction in Direction.all {
-    for number in 0..rows { found.push(Line { direction, number }) }
+  claim every line: Line { result.has(line) == line.is_in(rows) }
+
+  lines_toward(:across, rows) + lines_toward(:down_right, rows) + lines_toward(:down_left, rows)
+}
+
+fn lines_toward(direction: Direction, rows: Rows) -> List<Line> {
+  claim every line: Line {
+    result.has(line) == (line.direction == direction and line.is_in(rows))
   }
 
-  found.filter(line => line.spots(rows).size >= 2)
+  var found = List<Line>()
+  for number in 0..rows { found.push(Line { direction, number }) }
+  found.filter(line => line.is_in(rows))
 }
 
 // One gene of one plant, which is where a pair goes.
@@ -89,6 +121,9 @@ pub data Site { spot: Spot, gene: Gene }
 
 // The same gene in the plant's two parents.
 pub fn Site.parents(self) -> (Site, Site)? {
+  claim result?.0.spot == @spot.parents()?.0 and result?.1.spot == @spot.parents()?.1
+  claim if result is some((left, right)) { left.gene == @gene and right.gene == @gene }
+
   (left, right) = try @spot.parents()
   (Site { spot: left, gene: @gene }, Site { spot: right, gene: @gene })
 }
@@ -104,9 +139,23 @@ pub fn sites_at(places: [Spot], genes: [Gene]) -> List<Site> {
     result.has(site) == (places.has(site.spot) and genes.has(site.gene))
   }
 
+  spec is_once_each = places.all_distinct(spot => spot) and genes.all_distinct(gene => gene)
+  claim if is_once_each { result.all_distinct(site => site) }
+
   var found = List<Site>()
-  for spot in places {
-    for gene in genes { found.push(Site { spot, gene }) }
+  for at, spot in places {
+    invariant every site in found { places[..at].has(site.spot) }
+    invariant if is_once_each { found.all_distinct(site => site) }
+
+    for done, gene in genes {
+      invariant every site in found {
+        places[..at].has(site.spot) or (site.spot == spot and genes[..done].has(site.gene))
+      }
+
+      invariant if is_once_each { found.all_distinct(site => site) }
+
+      found.push(Site { spot, gene })
+    }
   }
 
   found

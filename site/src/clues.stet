@@ -38,6 +38,9 @@ pub fn Count.sites(self, rows: Rows) -> List<Site> {
     result.has(site) == (site.spot.is_in(rows) and @covers(site))
   }
 
+  // No pair is counted twice.
+  claim result.all_distinct(site => site)
+
   bed.sites_at(@line.spots(rows), @counted.genes())
 }
 
@@ -106,6 +109,10 @@ pub fn Clues.flower_at(self, spot: Spot) -> Flower? {
 }
 
 pub fn Clues.counted_lines(self) -> List<Line> {
+  claim every line: Line {
+    result.has(line) == (line.is_in(@rows) and any count in @counts { count.line == line })
+  }
+
   bed.lines(@rows).filter(line => @counts.any(count => count.line == line))
 }
 

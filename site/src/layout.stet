@@ -123,14 +123,23 @@ test "a plant is rooted halfway between its parents, one row down" {
   expect root(Spot { row: 1, place: 1 }) == Point { x: 207.0, y: 134.0 }
 }
 
-test "a tag points along its line, through the middle of each of its plants" {
-  for line in bed.lines(5) {
-    from = tag(line, 5)
-    for spot in line.spots(5) {
-      angle = (middle(spot).y - from.y).atan2(middle(spot).x - from.x) * 180.0 / math.pi
-      expect (angle - heading(line)).abs() < 0.001
+test "a tag points through the middle of each plant that it counts, and well clear of any other" {
+  for rows in 2..=bed.most_rows {
+    for line in bed.lines(rows) {
+      from = tag(line, rows)
+      for spot in bed.spots(rows) {
+        angle = (middle(spot).y - from.y).atan2(middle(spot).x - from.x) * 180.0 / math.pi
+        off = (angle - heading(line)).abs()
+        expect if line.passes(spot) { off < 0.001 } else { 5.0 < off < 355.0 }
+      }
     }
   }
+}
+
+test "a tag's twine runs to the far end of its line" {
+  expect twine(Line { direction: :across, number: 1 }, 4) == "M480.2 106.0L69.0 106.0"
+  expect twine(Line { direction: :down_right, number: 1 }, 4) == "M74.5 -151.3L276.0 240.0"
+  expect twine(Line { direction: :down_left, number: 2 }, 4) == "M66.2 379.4L276.0 -28.0"
 }
 
 test "a runner comes down from each parent to the plant's root" {
