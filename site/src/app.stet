@@ -5,11 +5,21 @@ import widgets/toasts
 import widgets/tooltips
 import ./chooser { BedNav }
 import ./help { HelpButton }
+import ./hints { hint_for }
 import ./levels { BedName }
 import ./play { Play }
 import ./progress
+import ./puzzle { Puzzle }
+import ./setter
+import ./solver
 
 const config = site.Config { base: "./" }
+
+// Only a hint looks at the answer. Nor does anything else run the solver, apart from the setter,
+// which hands the answer over locked in a Puzzle. package.stet says who may ask for a hint.
+claim never uses Puzzle.peek except [hint_for]
+claim never uses solver.solve except [setter.set]
+claim never uses solver.next_deduction except [setter.set, hint_for]
 
 live asked_for = router.query("bed")
 live name = BedName.from_slug(@asked_for else "") else progress.latest

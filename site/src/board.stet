@@ -41,7 +41,7 @@ pub fn Board.written(self) -> List<Finding> {
 
 pub fn Board.broken_rules(self) -> List<Rule> {
   // A player who has made no mistake is never told of one.
-  claim if agrees(@notes, @puzzle.answer) { result.is_empty() }
+  claim if agrees(@notes, @puzzle.solution()) { result.is_empty() }
 
   @puzzle.rules.filter(rule => rule.is_broken(@notes))
 }
@@ -93,7 +93,7 @@ pub fn Board.is_full(self) -> Bool { bed.sites(@rows()).all(site => @notes.at(si
 // The bed is solved when it's full and breaks no rule, and that can only be the one answer.
 pub fn Board.is_solved(self) -> Bool {
   claim result == every site: Site {
-    if site.spot.is_in(@rows()) { @notes.at(site).pair == @puzzle.answer.at(site) }
+    if site.spot.is_in(@rows()) { @notes.at(site).pair == @puzzle.solution().at(site) }
   }
 
   if not @is_full() or @puzzle.rules.any(rule => rule.is_broken(@notes)) { return false }

@@ -3,7 +3,7 @@ import ./sketch { site_at, small_puzzle, spelled }
 fn filled_in() -> Board {
   var board = Board(small_puzzle())
   for site in bed.sites(3) {
-    board.write(site, Note.of_pair(board.puzzle.answer.at(site)))
+    board.write(site, Note.of_pair(board.puzzle.peek().at(site)))
   }
 
   board

@@ -87,6 +87,8 @@ pub fn Clues.given(self) -> Notes {
     if shows(@flowers, garden) { are_noted(@flowers, result) }
   }
 
+  claim is_blank_elsewhere(@flowers, result)
+
   var given = Chart.filled(Note.blank)
   for flower in @flowers {
     given.set(Site { spot: flower.spot, gene: :color }, Note.of_look(flower.color))
@@ -101,6 +103,13 @@ pub spec fn are_noted(flowers: [Flower], notes: Notes) -> Bool {
     every site: Site {
       if site.spot == flower.spot { notes.at(site) == Note.of_look(flower.look(site.gene)) }
     }
+  }
+}
+
+// Nothing is noted of a plant that wasn't seen in flower.
+pub spec fn is_blank_elsewhere(flowers: [Flower], notes: Notes) -> Bool {
+  every site: Site {
+    notes.at(site) == :blank or any flower in flowers { flower.spot == site.spot }
   }
 }
 

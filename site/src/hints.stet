@@ -10,14 +10,14 @@ pub type Hint = mistake(Site) | deduction(Deduction)
 // A mistake comes first, since nothing can safely be deduced from it.
 pub fn hint_for(board: Board) -> Hint? {
   claim match result {
-    some(:mistake(site)) => not board.notes.at(site).allows(board.puzzle.answer.at(site))
-    some(:deduction(deduction)) => are_true(deduction.findings(), board.puzzle.answer)
-    none => agrees(board.notes, board.puzzle.answer)
+    some(:mistake(site)) => not board.notes.at(site).allows(board.puzzle.solution().at(site))
+    some(:deduction(deduction)) => are_true(deduction.findings(), board.puzzle.solution())
+    none => agrees(board.notes, board.puzzle.solution())
   }
 
   sites = bed.sites(board.rows())
   for site in sites {
-    if not board.notes.at(site).allows(board.puzzle.answer.at(site)) { return :mistake(site) }
+    if not board.notes.at(site).allows(board.puzzle.peek().at(site)) { return :mistake(site) }
   }
 
   :deduction(try solver.next_deduction(board.puzzle.rules, sites, board.notes))

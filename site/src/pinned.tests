@@ -31,7 +31,7 @@ fn described(puzzle: Puzzle) -> List<Text> {
 
   answer = List.filled_by(clues.rows, row => {
     sites = bed.sites(clues.rows).filter(site => site.spot.row == row)
-    sites.map(site => Note.of_pair(puzzle.answer.at(site)).spelled(site.gene)).join(" ")
+    sites.map(site => Note.of_pair(puzzle.peek().at(site)).spelled(site.gene)).join(" ")
   })
 
   [flowers.join(" ")] + counts + answer

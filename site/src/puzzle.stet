@@ -1,6 +1,6 @@
 // A set of clues that has exactly one answer. Only this file can make one.
 import ./bed { Rows, Site }
-import ./clues { Clues, fits }
+import ./clues { Clues, are_noted, fits, is_blank_elsewhere }
 import ./notes { Garden, Notes, agrees }
 import ./rules { Rule, are_in_bed, obeys, rules_of }
 import ./solver { Reasoning, is_possible }
@@ -9,7 +9,7 @@ pub type Puzzle {
   pub readonly clues: Clues,
   pub readonly rules: List<Rule>,
   pub readonly given: Notes,
-  pub readonly answer: Garden,
+  answer: Garden,
 }
   claim fits(@clues, @answer)
   claim every garden: Garden {
@@ -18,6 +18,14 @@ pub type Puzzle {
   // The rules and the given notes say all that the clues do, and no more.
   claim every garden: Garden { fits(@clues, garden) == is_possible(garden, @rules, @given) }
   claim are_in_bed(@rules, @clues.rows)
+  // What's written in at the start is just what the flowers show, so it gives no pair away.
+  claim are_noted(@clues.flowers, @given) and is_blank_elsewhere(@clues.flowers, @given)
+
+// app.stet claims that the page reads this only for a hint.
+pub fn Puzzle.peek(self) -> read Garden { @answer }
+
+// The same for claims, which can't put it on the screen.
+pub spec fn Puzzle.solution(self) -> Garden { @answer }
 
 pub spec fn are_alike(rows: Rows, a: Garden, b: Garden) -> Bool {
   every site: Site {

@@ -9,7 +9,7 @@ test "every level's beds are as it describes them" {
       clues = puzzle.clues
       expect clues.rows == level.rows
       expect Set.of(clues.flowers.map(flower => flower.spot)).size == level.flowers
-      needs_what_if = Puzzle.checked(clues, puzzle.answer, :direct) is none
+      needs_what_if = Puzzle.checked(clues, puzzle.peek(), :direct) is none
       expect needs_what_if == (level is :cloister | :abbey)
     }
   }
@@ -24,7 +24,7 @@ test "a level's reasoning needs each count, and no line has over two" (
   for at, count in puzzle.clues.counts {
     var fewer = copy puzzle.clues
     _ = fewer.counts.remove(at)
-    expect Puzzle.checked(fewer, puzzle.answer, level.reasoning()) is none
+    expect Puzzle.checked(fewer, puzzle.peek(), level.reasoning()) is none
     expect fewer.counts.count(other => other.line == count.line) <= 1
   }
 }
@@ -45,16 +45,16 @@ test "a plain search finds one answer, and it's the setter's" {
   level = each(Level.all)
   for number in 1..=20 {
     puzzle = set(BedName { level, number })
-    answer = bed.sites(level.rows).map(site => puzzle.answer.at(site).weak)
+    answer = bed.sites(level.rows).map(site => puzzle.peek().at(site).weak)
     expect plain.answers(puzzle.clues) == [answer]
   }
 }
 
 test "clues that are false, or leave a carrier undecided, make no puzzle" {
   puzzle = set(BedName { level: :window, number: 1 })
-  expect Puzzle.checked(Clues { ..puzzle.clues, counts: [] }, puzzle.answer, :what_if) is none
+  expect Puzzle.checked(Clues { ..puzzle.clues, counts: [] }, puzzle.peek(), :what_if) is none
 
-  var untrue = puzzle.clues
+  var untrue = copy puzzle.clues
   untrue.counts.push(count_of(:across, 0, :color, 7))
-  expect Puzzle.checked(untrue, puzzle.answer, :what_if) is none
+  expect Puzzle.checked(untrue, puzzle.peek(), :what_if) is none
 }
