@@ -3,7 +3,7 @@ import ./bed { Line, Rows, Site, Spot }
 import ./genes { Gene }
 import ./notes { Note, Notes, agrees }
 import ./puzzle { Puzzle }
-import ./rules { Finding, Rule, Tally }
+import ./rules { Finding, Rule, Tally, is_bearable }
 
 pub type Board { pub readonly puzzle: Puzzle, pub readonly notes: Notes }
   // What the flowers show can't be rubbed out or contradicted.
@@ -20,6 +20,9 @@ pub fn Board.new(puzzle: Puzzle, written: [Finding] = []) -> Board {
 }
 
 pub fn Board.rows(self) -> Rows { @puzzle.clues.rows }
+
+// The player has made no mistake so far.
+pub spec fn Board.is_right(self) -> Bool { agrees(@notes, @puzzle.solution()) }
 
 pub fn Board.can_write(self, site: Site, note: Note) -> Bool {
   site.spot.is_in(@rows()) and note.includes(@puzzle.given.at(site))
@@ -41,7 +44,7 @@ pub fn Board.written(self) -> List<Finding> {
 
 pub fn Board.broken_rules(self) -> List<Rule> {
   // A player who has made no mistake is never told of one.
-  claim if agrees(@notes, @puzzle.solution()) { result.is_empty() }
+  claim if @is_right() { result.is_empty() }
 
   @puzzle.rules.filter(rule => rule.is_broken(@notes))
 }
@@ -51,6 +54,20 @@ pub type Growth = growing | blooming | wilted
 
 // A plant blooms once both its pairs are settled, and wilts if its parents couldn't have borne it.
 pub fn Board.growth(self, spot: Spot) -> Growth {
+  spec is_settled = every gene: Gene { @notes.at(Site { spot, gene }).pair is not none }
+  spec is_impossible = spot.is_in(@rows()) and any gene: Gene {
+    Site { spot, gene }.parents() is some((left, right))
+      and not is_bearable(@notes.at(left), @notes.at(right), @notes.at(Site { spot, gene }))
+  }
+
+  claim (result == :wilted) == is_impossible
+  claim (result == :blooming) == (is_settled and not is_impossible)
+
+  // A player who has made no mistake sees each settled plant bloom, and none wilt.
+  claim if @is_right() {
+    result == if is_settled { :blooming } else { :growing }
+  }
+
   if @broken_rules().any(rule => rule is :cross(cross) and cross.offspring.spot == spot) {
     :wilted
   } else if Gene.all.all(gene => @notes.at(Site { spot, gene }).is_settled()) {
@@ -60,7 +77,11 @@ pub fn Board.growth(self, spot: Spot) -> Growth {
   }
 }
 
-pub fn Board.blooms(self) -> Int { bed.spots(@rows()).count(spot => @growth(spot) == :blooming) }
+pub fn Board.blooms(self) -> Int {
+  claim if @is_solved() { result == bed.spots(@rows()).size }
+
+  bed.spots(@rows()).count(spot => @growth(spot) == :blooming)
+}
 
 pub fn Board.tallies(self) -> List<Tally> {
   @puzzle.rules.filter_map(rule => if rule is :tally(tally) { tally } else { none })
@@ -95,6 +116,8 @@ pub fn Board.is_solved(self) -> Bool {
   claim result == every site: Site {
     if site.spot.is_in(@rows()) { @notes.at(site).pair == @puzzle.solution().at(site) }
   }
+
+  claim result == (@is_full() and @is_right())
 
   if not @is_full() or @puzzle.rules.any(rule => rule.is_broken(@notes)) { return false }
   proof puzzle.is_the_answer(@puzzle, @notes)

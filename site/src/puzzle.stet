@@ -2,7 +2,7 @@
 import ./bed { Rows, Site }
 import ./clues { Clues, are_noted, fits, is_blank_elsewhere }
 import ./notes { Garden, Notes, agrees }
-import ./rules { Rule, are_in_bed, obeys, rules_of }
+import ./rules { Rule, are_in_bed, has_every_cross, obeys, rules_of }
 import ./solver { Reasoning, is_possible }
 
 pub type Puzzle {
@@ -17,7 +17,7 @@ pub type Puzzle {
   }
   // The rules and the given notes say all that the clues do, and no more.
   claim every garden: Garden { fits(@clues, garden) == is_possible(garden, @rules, @given) }
-  claim are_in_bed(@rules, @clues.rows)
+  claim are_in_bed(@rules, @clues.rows) and has_every_cross(@rules, @clues.rows)
   // What's written in at the start is just what the flowers show, so it gives no pair away.
   claim are_noted(@clues.flowers, @given) and is_blank_elsewhere(@clues.flowers, @given)
 

@@ -6,7 +6,14 @@ import ./genes { Pair, can_bear }
 import ./notes { Garden, Note, Notes, agrees }
 
 // One gene's way from two parents to their offspring.
-pub data Cross { left: Site, right: Site, offspring: Site }
+pub type Cross { pub readonly left: Site, pub readonly right: Site, pub readonly offspring: Site }
+  claim @offspring.parents() == (@left, @right)
+
+// It's none for a founder.
+pub fn Cross.leading_to(offspring: Site) -> Cross? {
+  (left, right) = try offspring.parents()
+  Cross { left, right, offspring }
+}
 
 // A count, with the sites that it adds up.
 pub data Tally { count: Count, sites: List<Site> }
@@ -38,33 +45,36 @@ pub spec fn are_true(findings: [Finding], garden: Garden) -> Bool {
   every finding in findings { finding.note.allows(garden.at(finding.site)) }
 }
 
+// Each pair below the founders has its cross.
+pub spec fn has_every_cross(rules: [Rule], rows: Rows) -> Bool {
+  every site: Site {
+    if site.spot.is_in(rows) and Cross.leading_to(site) is some(cross) { rules.has(:cross(cross)) }
+  }
+}
+
 // The crosses come first, since they're the easiest for a person to see.
 pub fn rules_of(clues: Clues) -> List<Rule> {
   claim every garden: Garden {
     fits(clues, garden) == (shows(clues.flowers, garden) and obeys_all(garden, result))
   }
 
-  claim are_in_bed(result, clues.rows)
+  claim are_in_bed(result, clues.rows) and has_every_cross(result, clues.rows)
 
   crosses(clues.rows) + tallies(clues)
 }
 
 fn crosses(rows: Rows) -> List<Rule> {
   claim every garden: Garden { is_pedigree(rows, garden) == obeys_all(garden, result) }
-  claim are_in_bed(result, rows)
+  claim are_in_bed(result, rows) and has_every_cross(result, rows)
 
   var found = List<Rule>()
   sites = bed.sites(rows)
   for at, offspring in sites {
     invariant every site in sites[..at] {
-      if site.parents() is some((left, right)) {
-        found.has(:cross(Cross { left, right, offspring: site }))
-      }
+      if Cross.leading_to(site) is some(cross) { found.has(:cross(cross)) }
     }
 
-    if offspring.parents() is some((left, right)) {
-      found.push(:cross(Cross { left, right, offspring }))
-    }
+    if Cross.leading_to(offspring) is some(cross) { found.push(:cross(cross)) }
   }
 
   found
@@ -121,10 +131,14 @@ pub fn Rule.findings(self, notes: Notes) -> List<Finding> {
 }
 
 // Whether the open copies could be filled in so that these parents have this offspring.
-fn could_bear(left: Note, right: Note, offspring: Note) -> Bool {
-  claim result == any a in Pair.all, b in Pair.all, child in Pair.all {
+pub spec fn is_bearable(left: Note, right: Note, offspring: Note) -> Bool {
+  any a in Pair.all, b in Pair.all, child in Pair.all {
     left.allows(a) and right.allows(b) and offspring.allows(child) and can_bear(a, b, child)
   }
+}
+
+fn could_bear(left: Note, right: Note, offspring: Note) -> Bool {
+  claim result == is_bearable(left, right, offspring)
 
   handed_down(left, right).merged(offspring) is not none
 }

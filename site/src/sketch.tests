@@ -33,7 +33,7 @@ pub fn spelled(sites: [Site], chart: Notes) -> Text {
 pub fn color_sites(rows: Rows) -> List<Site> { bed.sites_at(bed.spots(rows), [:color]) }
 
 pub fn family() -> Rule {
-  :cross(Cross { left: site_at(0, 0), right: site_at(0, 1), offspring: site_at(1, 0) })
+  :cross(Cross.leading_to(site_at(1, 0)) else panic("it's a founder"))
 }
 
 pub fn top_row(counted: Counted, weak: Size) -> Rule {
