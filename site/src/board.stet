@@ -84,16 +84,42 @@ pub fn Board.blooms(self) -> Int {
 }
 
 pub fn Board.tallies(self) -> List<Tally> {
+  claim every tally: Tally { result.has(tally) == @puzzle.rules.has(:tally(tally)) }
+
   @puzzle.rules.filter_map(rule => if rule is :tally(tally) { tally } else { none })
 }
 
+// The tags that hang on a line are the puzzle's counts for that line, and each takes in all of it.
 pub fn Board.tallies_on(self, line: Line) -> List<Tally> {
+  claim every count in @puzzle.clues.counts {
+    if count.line == line {
+      any tally in result { tally.count == count }
+    }
+  }
+
+  claim every tally in result {
+    tally.count.line == line and @puzzle.clues.counts.has(tally.count) and tally.is_whole(@rows())
+  }
+
   @tallies().filter(tally => tally.count.line == line)
 }
 
 pub type Standing = open | met | broken
 
+// A tag is broken if no way of filling in its line gives its count, and met once the line is full
+// and does give it.
 pub fn Board.standing(self, tally: Tally) -> Standing {
+  spec is_full = every site in tally.sites { @notes.at(site).pair is not none }
+  claim (result == :broken) == not tally.can_be_met(@notes)
+  claim (result == :met)
+    == (is_full and tally.sites.sum(site => @notes.at(site).weak) == tally.count.weak)
+
+  // A player who has made no mistake never sees a red tag, and sees a tick on each full line.
+  claim if @is_right() and @puzzle.rules.has(:tally(tally)) {
+    result == if is_full { :met } else { :open }
+  }
+
+  proof rules.unbroken_can_be_met(tally, @notes)
   if Rule.tally(tally).is_broken(@notes) {
     :broken
   } else if tally.sites.all(site => @notes.at(site).is_settled()) {

@@ -2,7 +2,7 @@
 import ./bed { Rows, Site }
 import ./clues { Clues, are_noted, fits, is_blank_elsewhere }
 import ./notes { Garden, Notes, agrees }
-import ./rules { Rule, are_in_bed, has_every_cross, obeys, rules_of }
+import ./rules { Rule, are_in_bed, has_every_cross, has_every_tally, obeys, rules_of }
 import ./solver { Reasoning, is_possible }
 
 pub type Puzzle {
@@ -18,6 +18,9 @@ pub type Puzzle {
   // The rules and the given notes say all that the clues do, and no more.
   claim every garden: Garden { fits(@clues, garden) == is_possible(garden, @rules, @given) }
   claim are_in_bed(@rules, @clues.rows) and has_every_cross(@rules, @clues.rows)
+  claim has_every_tally(@rules, @clues)
+  // The answer can't rest on a count that has no line to hang its tag on.
+  claim every count in @clues.counts { count.line.is_in(@clues.rows) }
   // What's written in at the start is just what the flowers show, so it gives no pair away.
   claim are_noted(@clues.flowers, @given) and is_blank_elsewhere(@clues.flowers, @given)
 
@@ -33,11 +36,13 @@ pub spec fn are_alike(rows: Rows, a: Garden, b: Garden) -> Bool {
   }
 }
 
-// It's none unless the clues are true of the answer, and this much reasoning settles every pair.
+// It's none unless the clues are true of the answer and can be drawn, and this much reasoning
+// settles every pair.
 pub fn Puzzle.checked(clues: Clues, answer: Garden, reasoning: Reasoning) -> Puzzle? {
   claim if result is some(puzzle) { puzzle.clues == clues and puzzle.answer == answer }
 
   if not clues.are_true_of(answer) { return none }
+  if not clues.counts.all(count => count.line.is_in(clues.rows)) { return none }
   (rules, sites, given) = (rules_of(clues), bed.sites(clues.rows), clues.given())
   deduced = solver.solve(rules, sites, given, reasoning)
   if not sites.all(site => deduced.at(site).pair == answer.at(site)) { return none }

@@ -1,9 +1,11 @@
 // The clues and the pedigree, taken apart into rules that are small enough to reason about one at a
 // time. A rule can say that some notes break it, and what else must be true if they don't.
-import ./bed { Rows, Site }
+import ./bed { Chart, Rows, Site }
 import ./clues { Clues, Count, fits, is_pedigree, shows, weak_copies }
 import ./genes { Pair, can_bear }
 import ./notes { Garden, Note, Notes, agrees }
+
+part proofs/rules
 
 // One gene's way from two parents to their offspring.
 pub type Cross { pub readonly left: Site, pub readonly right: Site, pub readonly offspring: Site }
@@ -16,7 +18,22 @@ pub fn Cross.leading_to(offspring: Site) -> Cross? {
 }
 
 // A count, with the sites that it adds up.
-pub data Tally { count: Count, sites: List<Site> }
+pub type Tally { pub readonly count: Count, pub readonly sites: List<Site> }
+  claim @sites.all_distinct(site => site)
+  claim every site in @sites { @count.covers(site) }
+
+pub fn Tally.new(count: Count, rows: Rows) -> Tally {
+  claim result.count == count and result.is_whole(rows)
+
+  Tally { count, sites: count.sites(rows) }
+}
+
+// None of its line is left out.
+pub spec fn Tally.is_whole(self, rows: Rows) -> Bool {
+  every site: Site {
+    @sites.has(site) == (site.spot.is_in(rows) and @count.covers(site))
+  }
+}
 
 pub type Rule = cross(Cross) | tally(Tally)
 
@@ -52,6 +69,16 @@ pub spec fn has_every_cross(rules: [Rule], rows: Rows) -> Bool {
   }
 }
 
+// Each count has its tally, and there are no others.
+pub spec fn has_every_tally(rules: [Rule], clues: Clues) -> Bool {
+  (every count in clues.counts {
+    any rule in rules { rule is :tally(tally) and tally.count == count }
+  })
+    and every rule in rules {
+      if rule is :tally(tally) { clues.counts.has(tally.count) and tally.is_whole(clues.rows) }
+    }
+}
+
 // The crosses come first, since they're the easiest for a person to see.
 pub fn rules_of(clues: Clues) -> List<Rule> {
   claim every garden: Garden {
@@ -59,6 +86,7 @@ pub fn rules_of(clues: Clues) -> List<Rule> {
   }
 
   claim are_in_bed(result, clues.rows) and has_every_cross(result, clues.rows)
+  claim has_every_tally(result, clues)
 
   crosses(clues.rows) + tallies(clues)
 }
@@ -66,6 +94,7 @@ pub fn rules_of(clues: Clues) -> List<Rule> {
 fn crosses(rows: Rows) -> List<Rule> {
   claim every garden: Garden { is_pedigree(rows, garden) == obeys_all(garden, result) }
   claim are_in_bed(result, rows) and has_every_cross(result, rows)
+  claim every rule in result { rule is :cross(_) }
 
   var found = List<Rule>()
   sites = bed.sites(rows)
@@ -81,7 +110,7 @@ fn crosses(rows: Rows) -> List<Rule> {
 }
 
 fn tallies(clues: Clues) -> List<Rule> {
-  clues.counts.map(count => Rule.tally(Tally { count, sites: count.sites(clues.rows) }))
+  clues.counts.map(count => Rule.tally(Tally(count, clues.rows)))
 }
 
 pub fn Rule.sites(self) -> List<Site> {
@@ -176,6 +205,17 @@ fn Cross.findings(self, notes: Notes) -> List<Finding> {
   findings
 }
 
+// Whether the line's open copies could be filled in so that they give its count.
+pub spec fn Tally.can_be_met(self, notes: Notes) -> Bool {
+  any garden: Garden {
+    agrees_at(@sites, notes, garden) and weak_copies(@sites, garden) == @count.weak
+  }
+}
+
+pub spec fn agrees_at(sites: [Site], notes: Notes, garden: Garden) -> Bool {
+  every site in sites { notes.at(site).allows(garden.at(site)) }
+}
+
 pub fn Tally.written_weak(self, notes: Notes) -> Int { @sites.sum(site => notes.at(site).weak) }
 
 // How many of the line's open copies have to be weak.
@@ -213,41 +253,4 @@ fn Tally.findings(self, notes: Notes) -> List<Finding> {
 fn finding(notes: Notes, site: Site, learned: Note) -> Finding? {
   note = try notes.at(site).merged(learned)
   if note == notes.at(site) { none } else { Finding { site, note } }
-}
-
-// No site hides more weak copies than its line has to spare, nor more strong ones.
-proof fn spares_cover_each_site(rule: Rule, notes: Notes, garden: Garden) {
-  about obeys(garden, rule), agrees(notes, garden)
-
-  require obeys(garden, rule) and agrees(notes, garden)
-
-  claim if rule is :tally(tally) {
-    are_within(tally.sites, notes, garden, tally.spare_weak(notes), tally.spare_strong(notes))
-  }
-
-  if rule is :tally(tally) { sums_cover_each_site(tally.sites, notes, garden) }
-}
-
-proof fn sums_cover_each_site(sites: [Site], notes: Notes, garden: Garden) {
-  require agrees(notes, garden)
-
-  spec hidden_weak = weak_copies(sites, garden) - sites.sum(site => notes.at(site).weak)
-  spec hidden_strong = sites.sum(site => 2 - notes.at(site).strong) - weak_copies(sites, garden)
-  claim are_within(sites, notes, garden, hidden_weak, hidden_strong)
-
-  if sites.size > 0 { sums_cover_each_site(sites[..sites.size - 1], notes, garden) }
-}
-
-// At each site, the notes leave out no more than this many weak copies, and this many strong.
-spec fn are_within(sites: [Site], notes: Notes, garden: Garden, weak: Int, strong: Int) -> Bool {
-  weak >= 0 and strong >= 0 and every site in sites {
-    garden.at(site).weak - notes.at(site).weak <= weak
-      and garden.at(site).strong - notes.at(site).strong <= strong
-  }
-}
-
-pub proof fn unbroken_is_obeyed(rule: Rule, notes: Notes, garden: Garden) {
-  require every site in rule.sites() { notes.at(site).is_settled() }
-  require agrees(notes, garden) and not rule.is_broken(notes)
-  claim obeys(garden, rule)
 }

@@ -1,6 +1,6 @@
 import ./levels { Number }
 import ./plain
-import ./sketch { count_of }
+import ./sketch { count_of, site_at }
 
 test "every level's beds are as it describes them" {
   for level in Level.all {
@@ -57,4 +57,11 @@ test "clues that are false, or leave a carrier undecided, make no puzzle" {
   var untrue = copy puzzle.clues
   untrue.counts.push(count_of(:across, 0, :color, 7))
   expect Puzzle.checked(untrue, puzzle.peek(), :what_if) is none
+}
+
+test "a count of one plant makes no puzzle, even if it's true, since it would have no tag" {
+  puzzle = set(BedName { level: :window, number: 1 })
+  var clues = copy puzzle.clues
+  clues.counts.push(count_of(:across, 2, :color, puzzle.peek().at(site_at(2, 0)).weak))
+  expect clues.are_true_of(puzzle.peek()) and Puzzle.checked(clues, puzzle.peek(), :direct) is none
 }

@@ -37,8 +37,7 @@ pub fn family() -> Rule {
 }
 
 pub fn top_row(counted: Counted, weak: Size) -> Rule {
-  count = count_of(:across, 0, counted, weak)
-  :tally(Tally { count, sites: count.sites(3) })
+  :tally(Tally(count_of(:across, 0, counted, weak), 3))
 }
 
 // A bed of three rows that's small enough to check by hand. All but its middle founder are seen.
