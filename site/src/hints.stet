@@ -7,6 +7,15 @@ import ./solver { Deduction }
 
 pub type Hint = mistake(Site) | deduction(Deduction)
 
+// A pair that's called wrong is wrong. A deduction starts from notes that are right, and follows
+// from them by the steps that it shows.
+pub spec fn Hint.suits(self, board: Board) -> Bool {
+  match self {
+    :mistake(site) => not board.notes.at(site).allows(board.puzzle.solution().at(site))
+    :deduction(deduction) => board.is_right() and deduction.follows(board.puzzle.rules, board.notes)
+  }
+}
+
 // A mistake comes first, since nothing can safely be deduced from it.
 pub fn hint_for(board: Board) -> Hint? {
   claim match result {
@@ -14,6 +23,8 @@ pub fn hint_for(board: Board) -> Hint? {
     some(:deduction(deduction)) => are_true(deduction.findings(), board.puzzle.solution())
     none => agrees(board.notes, board.puzzle.solution())
   }
+
+  claim if result is some(hint) { hint.suits(board) }
 
   sites = bed.sites(board.rows())
   for site in sites {

@@ -62,6 +62,15 @@ pub spec fn are_true(findings: [Finding], garden: Garden) -> Bool {
   every finding in findings { finding.note.allows(garden.at(finding.site)) }
 }
 
+// There's at least one finding, and each keeps what was noted of its pair and adds to it.
+pub spec fn are_news(findings: [Finding], notes: Notes) -> Bool {
+  findings.size > 0
+    and findings.all_distinct(finding => finding.site)
+    and every finding in findings {
+      finding.note.includes(notes.at(finding.site)) and finding.note != notes.at(finding.site)
+    }
+}
+
 // Each pair below the founders has its cross.
 pub spec fn has_every_cross(rules: [Rule], rows: Rows) -> Bool {
   every site: Site {
@@ -153,6 +162,9 @@ pub fn Rule.findings(self, notes: Notes) -> List<Finding> {
     if obeys(garden, self) and agrees(notes, garden) { are_true(result, garden) }
   }
 
+  claim result.is_empty() or are_news(result, notes)
+  claim every finding in result { @sites().has(finding.site) }
+
   match self {
     :cross(cross) => cross.findings(notes)
     :tally(tally) => tally.findings(notes)
@@ -233,11 +245,17 @@ fn Tally.findings(self, notes: Notes) -> List<Finding> {
     if obeys(garden, :tally(self)) and agrees(notes, garden) { are_true(result, garden) }
   }
 
+  claim result.is_empty() or are_news(result, notes)
+  claim every finding in result { @sites.has(finding.site) }
+
   (spare_weak, spare_strong) = (@spare_weak(notes), @spare_strong(notes))
   var findings = List<Finding>()
   if spare_weak >= 2 and spare_strong >= 2 { return findings }
 
-  for site in @sites {
+  for at, site in @sites {
+    invariant every finding in findings { @sites[..at].has(finding.site) }
+    invariant findings.all_distinct(finding => finding.site)
+
     note = notes.at(site)
     strong = note.strong + max(note.open() - spare_weak, 0)
     weak = note.weak + max(note.open() - spare_strong, 0)

@@ -1,7 +1,8 @@
 // Solves a bed as a person would, one deduction at a time, and never by guessing.
 import ./bed { Site }
+import ./genes { Pair }
 import ./notes { Garden, Note, Notes, agrees }
-import ./rules { Finding, Rule, are_true, obeys_all }
+import ./rules { Finding, Rule, are_news, are_true, obeys, obeys_all }
 
 // How many rules a person is asked to follow from a supposition, before one more is broken.
 const longest_chain = 2
@@ -26,15 +27,68 @@ pub fn Deduction.findings(self) -> List<Finding> {
   }
 }
 
+// The step adds to the notes, and needs nothing for that but those notes and the one rule that it
+// names. That rule isn't broken already, or anything at all would follow.
+pub spec fn Step.follows(self, rules: [Rule], notes: Notes) -> Bool {
+  rules.has(@rule)
+    and not @rule.is_broken(notes)
+    and are_news(@findings, notes)
+    and (every finding in @findings { @rule.sites().has(finding.site) })
+    and every garden: Garden {
+      if obeys(garden, @rule) and agrees(notes, garden) { are_true(@findings, garden) }
+    }
+}
+
+// Each step follows from those before it, and after the last there's no way to keep `broken`.
+pub spec fn leads_to(steps: [Step], broken: Rule, rules: [Rule], notes: Notes) -> Bool {
+  step = steps.first() else return rules.has(broken) and broken.is_broken(notes)
+  step.follows(rules, notes)
+    and leads_to(steps[1..], broken, rules, with_findings(notes, step.findings))
+}
+
+// All that the player is shown of a deduction holds, and leaves no gap.
+pub spec fn Deduction.follows(self, rules: [Rule], notes: Notes) -> Bool {
+  match self {
+    :direct(step) => step.follows(rules, notes)
+    :what_if(supposed, refutation, conclusion) => are_the_only_choices(supposed, conclusion, notes)
+      and refutation.steps.size <= 2
+      and leads_to(refutation.steps, refutation.broken, rules, with_findings(notes, [supposed]))
+  }
+}
+
+// Of the pairs that the notes allow at one site, each is allowed by exactly one of these.
+pub spec fn are_the_only_choices(a: Finding, b: Finding, notes: Notes) -> Bool {
+  a.site == b.site and are_news([a], notes) and are_news([b], notes) and every pair: Pair {
+    if notes.at(a.site).allows(pair) { a.note.allows(pair) != b.note.allows(pair) }
+  }
+}
+
 // The garden is still a candidate, given these rules and notes.
 pub spec fn is_possible(garden: Garden, rules: [Rule], notes: Notes) -> Bool {
   obeys_all(garden, rules) and agrees(notes, garden)
+}
+
+pub spec fn breaks_none(rules: [Rule], notes: Notes) -> Bool {
+  every rule in rules { not rule.is_broken(notes) }
+}
+
+// Each pair that the findings name has a finding's note, and every other pair is as it was.
+pub spec fn are_written(findings: [Finding], before: Notes, after: Notes) -> Bool {
+  every site: Site {
+    if any finding in findings { finding.site == site } {
+      findings.has(Finding { site, note: after.at(site) })
+    } else {
+      after.at(site) == before.at(site)
+    }
+  }
 }
 
 pub fn with_findings(take notes: Notes, findings: [Finding]) -> Notes {
   claim every garden: Garden {
     if agrees(notes, garden) and are_true(findings, garden) { agrees(result, garden) }
   }
+
+  claim are_written(findings, notes, result)
 
   var after = notes
   for finding in findings { after.set(finding.site, finding.note) }
@@ -63,6 +117,10 @@ pub fn next_deduction(rules: [Rule], sites: [Site], notes: Notes) -> Deduction? 
     if result is some(deduction) and is_possible(garden, rules, notes) {
       are_true(deduction.findings(), garden)
     }
+  }
+
+  claim if result is some(deduction) and breaks_none(rules, notes) {
+    deduction.follows(rules, notes)
   }
 
   for rule in rules {
@@ -100,6 +158,8 @@ fn shortest_what_if(rules: [Rule], sites: [Site], notes: Notes) -> Deduction? {
     }
   }
 
+  claim if result is some(deduction) { deduction.follows(rules, notes) }
+
   for steps in 1..=longest_chain {
     for site in sites {
       for (if_so, otherwise) in alternatives(notes.at(site)) {
@@ -129,6 +189,9 @@ fn refute(rules: [Rule], notes: Notes, changed: [Site], steps_left: Int) -> Refu
   claim if result is not none {
     every garden: Garden { not is_possible(garden, rules, notes) }
   }
+
+  claim if result is some(found) { leads_to(found.steps, found.broken, rules, notes) }
+  claim if result is some(found) and steps_left >= 0 { found.steps.size <= steps_left }
 
   nearby = rules.filter(rule => rule.is_about(changed))
   for rule in nearby {
