@@ -14,9 +14,34 @@ pub type Board { pub readonly puzzle: Puzzle, pub readonly notes: Notes }
 
 // A board with these notes written on it, apart from any that it has to refuse.
 pub fn Board.new(puzzle: Puzzle, written: [Finding] = []) -> Board {
-  var board = Board { puzzle, notes: puzzle.given }
-  for entry in written { board.write(entry.site, entry.note) }
+  claim identical(result.puzzle, puzzle) and result.has_written(written, puzzle.given)
+
+  Board { puzzle, notes: puzzle.given }.after_writing(written)
+}
+
+// The same board with some more notes.
+pub fn Board.after_writing(self, entries: [Finding]) -> Board {
+  claim identical(result.puzzle, @puzzle) and result.has_written(entries, @notes)
+
+  var board = self
+  for at, entry in entries {
+    invariant identical(board.puzzle, @puzzle) and board.has_written(entries[..at], @notes)
+
+    board.write(entry.site, entry.note)
+  }
+
   board
+}
+
+// Each pair has a note from these entries if one can be written there, or else is as it was before.
+pub spec fn Board.has_written(self, entries: [Finding], before: Notes) -> Bool {
+  every site: Site {
+    if any entry in entries { entry.site == site and @can_write(site, entry.note) } {
+      entries.has(Finding { site, note: @notes.at(site) })
+    } else {
+      @notes.at(site) == before.at(site)
+    }
+  }
 }
 
 pub fn Board.rows(self) -> Rows { @puzzle.clues.rows }
@@ -37,6 +62,11 @@ pub fn Board.write(edit self, site: Site, note: Note) {
 
 // The notes that the player has added.
 pub fn Board.written(self) -> List<Finding> {
+  // This is what's saved, so it has to bring back every note.
+  claim every site: Site {
+    Board(@puzzle, written: result).notes.at(site) == @notes.at(site)
+  }
+
   bed.sites(@rows())
     .filter(site => @notes.at(site) != @puzzle.given.at(site))
     .map(site => Finding { site, note: @notes.at(site) })

@@ -3,7 +3,7 @@ import ./bed { Site }
 import ./board { Board }
 import ./notes { agrees }
 import ./rules { Finding, are_true }
-import ./solver { Deduction }
+import ./solver { Deduction, are_written }
 
 pub type Hint = mistake(Site) | deduction(Deduction)
 
@@ -12,7 +12,8 @@ pub type Hint = mistake(Site) | deduction(Deduction)
 pub spec fn Hint.suits(self, board: Board) -> Bool {
   match self {
     :mistake(site) => not board.notes.at(site).allows(board.puzzle.solution().at(site))
-    :deduction(deduction) => board.is_right() and deduction.follows(board.puzzle.rules, board.notes)
+    :deduction(deduction) => board.is_right()
+      and deduction.follows(board.puzzle.rules, bed.sites(board.rows()), board.notes)
   }
 }
 
@@ -36,6 +37,47 @@ pub fn hint_for(board: Board) -> Hint? {
 
 // The notes to write, to follow this hint.
 pub fn Hint.remedy(self, board: Board) -> List<Finding> {
+  spec after = board.after_writing(result)
+
+  // "Rub it out" leaves that one pair with just what its flower shows, which is right.
+  claim if self is :mistake(wrong) {
+    after.notes.at(wrong).allows(board.puzzle.solution().at(wrong)) and every site: Site {
+      after.notes.at(site)
+        == if site == wrong { board.puzzle.given.at(site) } else { board.notes.at(site) }
+    }
+  }
+
+  // "Write it in" writes all that the hint concluded, and nothing else.
+  claim if self is :deduction(deduction) and @suits(board) {
+    are_written(deduction.findings(), board.notes, after.notes) and after.is_right()
+  }
+
+  // Following a hint always changes something, and never costs the player a note that was right.
+  claim if @suits(board) {
+    any site: Site { after.notes.at(site) != board.notes.at(site) }
+  }
+
+  claim every site: Site {
+    if @suits(board) and board.notes.at(site).allows(board.puzzle.solution().at(site)) {
+      after.notes.at(site).includes(board.notes.at(site))
+        and after.notes.at(site).allows(board.puzzle.solution().at(site))
+    }
+  }
+
+  proof if self is :deduction(deduction) and @suits(board) {
+    solver.conclusion_is_true(
+      deduction,
+      board.puzzle.rules,
+      bed.sites(board.rows()),
+      board.notes,
+      board.puzzle.solution(),
+    )
+    prove every finding in deduction.findings() { board.can_write(finding.site, finding.note) }
+    first = deduction.findings()[0]
+    prove board.after_writing(deduction.findings()).notes.at(first.site)
+      != board.notes.at(first.site)
+  }
+
   match self {
     :mistake(site) => [Finding { site, note: board.puzzle.given.at(site) }]
     :deduction(deduction) => deduction.findings()

@@ -28,6 +28,9 @@ pub helper session(name: BedName) {
   pub live can_undo = @history.can_undo()
   pub live can_redo = @history.can_redo()
 
+  // What a hint's claims promise is for the board that it was made from.
+  tested claim @hint is none or @hint == hint_for(@board)
+
   pub fn select(spot: Spot) { @selected = spot }
 
   pub fn move(way: Way) { @selected = @selected.moved(way, @board.rows()) }
@@ -67,7 +70,7 @@ pub helper session(name: BedName) {
   // A solved bed takes no more notes, so that a stray key can't spoil it.
   fn write(take entries: List<Finding>) {
     if @board.is_solved() { return }
-    change_to(Board(@puzzle, written: @board.written() + entries).written())
+    change_to(@board.after_writing(entries).written())
   }
 
   fn change_to(take entries: List<Finding>) {

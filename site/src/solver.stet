@@ -4,6 +4,8 @@ import ./genes { Pair }
 import ./notes { Garden, Note, Notes, agrees }
 import ./rules { Finding, Rule, are_news, are_true, obeys, obeys_all }
 
+part proofs/solver
+
 // How many rules a person is asked to follow from a supposition, before one more is broken.
 const longest_chain = 2
 
@@ -47,10 +49,11 @@ pub spec fn leads_to(steps: [Step], broken: Rule, rules: [Rule], notes: Notes) -
 }
 
 // All that the player is shown of a deduction holds, and leaves no gap.
-pub spec fn Deduction.follows(self, rules: [Rule], notes: Notes) -> Bool {
+pub spec fn Deduction.follows(self, rules: [Rule], sites: [Site], notes: Notes) -> Bool {
   match self {
     :direct(step) => step.follows(rules, notes)
-    :what_if(supposed, refutation, conclusion) => are_the_only_choices(supposed, conclusion, notes)
+    :what_if(supposed, refutation, conclusion) => sites.has(supposed.site)
+      and are_the_only_choices(supposed, conclusion, notes)
       and refutation.steps.size <= 2
       and leads_to(refutation.steps, refutation.broken, rules, with_findings(notes, [supposed]))
   }
@@ -120,7 +123,7 @@ pub fn next_deduction(rules: [Rule], sites: [Site], notes: Notes) -> Deduction? 
   }
 
   claim if result is some(deduction) and breaks_none(rules, notes) {
-    deduction.follows(rules, notes)
+    deduction.follows(rules, sites, notes)
   }
 
   for rule in rules {
@@ -158,7 +161,7 @@ fn shortest_what_if(rules: [Rule], sites: [Site], notes: Notes) -> Deduction? {
     }
   }
 
-  claim if result is some(deduction) { deduction.follows(rules, notes) }
+  claim if result is some(deduction) { deduction.follows(rules, sites, notes) }
 
   for steps in 1..=longest_chain {
     for site in sites {
