@@ -25,6 +25,7 @@ pub fn hint_for(board: Board) -> Hint? {
     none => agrees(board.notes, board.puzzle.solution())
   }
 
+  claim (result is none) == board.is_solved()
   claim if result is some(hint) { hint.suits(board) }
 
   sites = bed.sites(board.rows())
@@ -32,7 +33,20 @@ pub fn hint_for(board: Board) -> Hint? {
     if not board.notes.at(site).allows(board.puzzle.peek().at(site)) { return :mistake(site) }
   }
 
-  :deduction(try solver.next_deduction(board.puzzle.rules, sites, board.notes))
+  deduction = try solver.next_deduction(board.puzzle.rules, sites, board.notes)
+  proof {
+    solver.conclusion_is_true(
+      deduction,
+      board.puzzle.rules,
+      sites,
+      board.notes,
+      board.puzzle.solution(),
+    )
+    first = deduction.findings()[0].site
+    prove first.spot.is_in(board.rows()) and not board.notes.at(first).is_settled()
+  }
+
+  :deduction(deduction)
 }
 
 // The notes to write, to follow this hint.

@@ -78,6 +78,11 @@ pub spec fn agrees(notes: Notes, garden: Garden) -> Bool {
   every site: Site { notes.at(site).allows(garden.at(site)) }
 }
 
+// Whether the first notes say all that the second do.
+pub spec fn includes_all(more: Notes, less: Notes) -> Bool {
+  every site: Site { more.at(site).includes(less.at(site)) }
+}
+
 expect Note.all.map(note => note.spelled(:height)) == ["??", "T?", "?t", "TT", "Tt", "tt"]
 expect Note.one_strong.merged(:one_weak) == :one_of_each
 expect Note.one_strong.merged(:both_weak) is none

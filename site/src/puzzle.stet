@@ -1,9 +1,9 @@
 // A set of clues that has exactly one answer. Only this file can make one.
 import ./bed { Rows, Site }
 import ./clues { Clues, are_noted, fits, is_blank_elsewhere }
-import ./notes { Garden, Notes, agrees }
+import ./notes { Garden, Notes, agrees, includes_all }
 import ./rules { Rule, are_in_bed, has_every_cross, has_every_tally, obeys, rules_of }
-import ./solver { Reasoning, is_possible }
+import ./solver { Reasoning, is_possible, is_stuck }
 
 pub type Puzzle {
   pub readonly clues: Clues,
@@ -23,6 +23,14 @@ pub type Puzzle {
   claim every count in @clues.counts { count.line.is_in(@clues.rows) }
   // What's written in at the start is just what the flowers show, so it gives no pair away.
   claim are_noted(@clues.flowers, @given) and is_blank_elsewhere(@clues.flowers, @given)
+  // Hints can't get stuck short of the answer, whatever has been noted.
+  claim every notes: Notes {
+    if includes_all(notes, @given) and is_stuck(@rules, bed.sites(@clues.rows), notes) {
+      every site: Site {
+        if site.spot.is_in(@clues.rows) { notes.at(site).is_settled() }
+      }
+    }
+  }
 
 // app.stet claims that the page reads this only for a hint.
 pub fn Puzzle.peek(self) -> read Garden { @answer }

@@ -3,7 +3,7 @@
 import ./bed { Chart, Rows, Site }
 import ./clues { Clues, Count, fits, is_pedigree, shows, weak_copies }
 import ./genes { Pair, can_bear }
-import ./notes { Garden, Note, Notes, agrees }
+import ./notes { Garden, Note, Notes, agrees, includes_all }
 
 part proofs/rules
 
@@ -164,6 +164,7 @@ pub fn Rule.findings(self, notes: Notes) -> List<Finding> {
 
   claim result.is_empty() or are_news(result, notes)
   claim every finding in result { @sites().has(finding.site) }
+  claim @is_used_up_by(result, notes)
 
   match self {
     :cross(cross) => cross.findings(notes)
@@ -247,6 +248,7 @@ fn Tally.findings(self, notes: Notes) -> List<Finding> {
 
   claim result.is_empty() or are_news(result, notes)
   claim every finding in result { @sites.has(finding.site) }
+  claim Rule.tally(self).is_used_up_by(result, notes)
 
   (spare_weak, spare_strong) = (@spare_weak(notes), @spare_strong(notes))
   var findings = List<Finding>()

@@ -1,8 +1,10 @@
 // Solves a bed as a person would, one deduction at a time, and never by guessing.
 import ./bed { Site }
 import ./genes { Pair }
-import ./notes { Garden, Note, Notes, agrees }
-import ./rules { Finding, Rule, are_news, are_true, obeys, obeys_all }
+import ./notes { Garden, Note, Notes, agrees, includes_all }
+import ./rules {
+  Finding, Rule, are_news, are_true, obeys, obeys_all, more_notes_teach_more, stays_quiet,
+}
 
 part proofs/solver
 
@@ -105,8 +107,13 @@ pub fn solve(rules: [Rule], sites: [Site], start: Notes, reasoning: Reasoning) -
     if is_possible(garden, rules, start) { agrees(result, garden) }
   }
 
+  // It finds nothing that hints wouldn't, in whatever order a player works.
+  claim stays_within(rules, sites, start, result)
+
   var notes = follow_rules(rules, start)
   while reasoning == :what_if {
+    invariant stays_within(rules, sites, start, notes)
+
     deduction = shortest_what_if(rules, sites, notes) else break
     notes = follow_rules(rules, with_findings(notes, deduction.findings()))
   }
@@ -122,11 +129,16 @@ pub fn next_deduction(rules: [Rule], sites: [Site], notes: Notes) -> Deduction? 
     }
   }
 
-  claim if result is some(deduction) and breaks_none(rules, notes) {
-    deduction.follows(rules, sites, notes)
+  claim if breaks_none(rules, notes) {
+    match result {
+      some(deduction) => deduction.follows(rules, sites, notes)
+      none => is_stuck(rules, sites, notes)
+    }
   }
 
-  for rule in rules {
+  for at, rule in rules {
+    invariant if breaks_none(rules, notes) { are_quiet(rules[..at], notes) }
+
     findings = rule.findings(notes)
     if not findings.is_empty() { return :direct(Step { rule, findings }) }
   }
@@ -140,12 +152,19 @@ fn follow_rules(rules: [Rule], start: Notes) -> Notes {
     if is_possible(garden, rules, start) { agrees(result, garden) }
   }
 
+  claim stays_within_quiet(rules, start, result)
+
   var notes = start
   loop {
+    invariant stays_within_quiet(rules, start, notes)
+
     var has_learned = false
     for rule in rules {
+      invariant stays_within_quiet(rules, start, notes)
+
       findings = rule.findings(notes)
       if findings.is_empty() { continue }
+      proof step_stays_within(rule, findings, rules, notes)
       notes = with_findings(notes, findings)
       has_learned = true
     }
@@ -161,13 +180,32 @@ fn shortest_what_if(rules: [Rule], sites: [Site], notes: Notes) -> Deduction? {
     }
   }
 
-  claim if result is some(deduction) { deduction.follows(rules, sites, notes) }
+  claim match result {
+    some(deduction) => deduction.follows(rules, sites, notes)
+      and stays_within(rules, sites, notes, with_findings(notes, deduction.findings()))
+    none => if are_quiet(rules, notes) { is_stuck(rules, sites, notes) }
+  }
 
   for steps in 1..=longest_chain {
-    for site in sites {
-      for (if_so, otherwise) in alternatives(notes.at(site)) {
+    invariant if are_quiet(rules, notes) and steps > 1 {
+      withstands_what_ifs(rules, sites, notes, steps - 1)
+    }
+
+    for at, site in sites {
+      invariant if are_quiet(rules, notes) { withstands_what_ifs(rules, sites[..at], notes, steps) }
+
+      choices = alternatives(notes.at(site))
+      for tried, (if_so, otherwise) in choices {
+        invariant if are_quiet(rules, notes) {
+          every choice in choices[..tried] {
+            withstands(rules, with_findings(notes, [Finding { site, note: choice.0 }]), steps)
+          }
+        }
+
         supposed = Finding { site, note: if_so }
+        proof others_stay_quiet(rules, notes, [], [supposed], [site])
         if refute(rules, with_findings(notes, [supposed]), [site], steps) is some(refutation) {
+          proof what_if_stays_within(rules, sites, notes, site, if_so, otherwise, steps)
           return :what_if(supposed, refutation, Finding { site, note: otherwise })
         }
       }
@@ -188,13 +226,19 @@ fn alternatives(note: Note) -> List<(Note, Note)> {
 }
 
 // Looks for a few steps that lead to a broken rule. Only a rule about a changed site can be new.
-fn refute(rules: [Rule], notes: Notes, changed: [Site], steps_left: Int) -> Refutation? {
+fn refute(rules: [Rule], notes: Notes, changed: [Site], steps_left: Size) -> Refutation? {
   claim if result is not none {
     every garden: Garden { not is_possible(garden, rules, notes) }
   }
 
-  claim if result is some(found) { leads_to(found.steps, found.broken, rules, notes) }
-  claim if result is some(found) and steps_left >= 0 { found.steps.size <= steps_left }
+  claim if result is some(found) {
+    leads_to(found.steps, found.broken, rules, notes) and found.steps.size <= steps_left
+  }
+
+  // If there are such steps, it finds them.
+  spec is_up_to_date = are_quiet_apart_from(changed, rules, notes)
+  claim if result is none and is_up_to_date { withstands(rules, notes, steps_left) }
+  claim if result is not none { not withstands(rules, notes, steps_left) }
 
   nearby = rules.filter(rule => rule.is_about(changed))
   for rule in nearby {
@@ -203,14 +247,24 @@ fn refute(rules: [Rule], notes: Notes, changed: [Site], steps_left: Int) -> Refu
 
   if steps_left == 0 { return none }
 
-  for rule in nearby {
+  for at, rule in nearby {
+    invariant if is_up_to_date {
+      every tried in nearby[..at] {
+        tried.is_quiet(notes) or is_safe_to_use(tried, rules, notes, steps_left - 1)
+      }
+    }
+
     findings = rule.findings(notes)
     if findings.is_empty() { continue }
     now_changed = changed + findings.map(finding => finding.site)
+    proof others_stay_quiet(rules, notes, changed, findings, now_changed)
+    proof safety_is_withstanding(rule, findings, rules, notes, steps_left - 1)
     if refute(rules, with_findings(notes, findings), now_changed, steps_left - 1) is some(rest) {
+      proof leads_on(Step { rule, findings }, rest.steps, rest.broken, rules, notes)
       return Refutation { ..rest, steps: [Step { rule, findings }] + rest.steps }
     }
   }
 
+  proof if is_up_to_date { quiet_rules_can_be_skipped(rules, notes, steps_left) }
   none
 }

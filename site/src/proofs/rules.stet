@@ -75,3 +75,94 @@ spec fn shared_out(sites: [Site], notes: Notes, weak: Int) -> Garden {
   proof sum_same(rest, site => garden.at(site).weak, site => before.at(site).weak)
   garden
 }
+
+// The rest of this file shows that knowing more never makes a rule less useful.
+
+// The note on a site after the rule has been used once.
+pub spec fn Rule.learned(self, notes: Notes, site: Site) -> Note {
+  claim result.includes(notes.at(site))
+
+  match self {
+    :cross(cross) => cross.learned(notes, site)
+    :tally(tally) => tally.learned(notes, site)
+  }
+}
+
+spec fn Cross.learned(self, notes: Notes, site: Site) -> Note {
+  (left, right, offspring) = (notes.at(@left), notes.at(@right), notes.at(@offspring))
+  down = offspring.merged(handed_down(left, right)) else offspring
+  if site == @offspring { return down }
+  if down == offspring and site == @left {
+    return left.merged(traced_back(offspring, right)) else left
+  }
+
+  if down == offspring and site == @right {
+    return right.merged(traced_back(offspring, left)) else right
+  }
+
+  notes.at(site)
+}
+
+spec fn Tally.learned(self, notes: Notes, site: Site) -> Note {
+  note = notes.at(site)
+  if not @sites.has(site) { return note }
+  strong = note.strong + max(note.open() - @spare_weak(notes), 0)
+  weak = note.weak + max(note.open() - @spare_strong(notes), 0)
+  if strong + weak > 2 { note } else { Note.with_copies(strong, weak) else note }
+}
+
+// These findings are all that one use of the rule can tell.
+pub spec fn Rule.is_used_up_by(self, findings: [Finding], notes: Notes) -> Bool {
+  (every finding in findings { finding.note == @learned(notes, finding.site) })
+    and every site: Site {
+      @learned(notes, site) == notes.at(site) or any finding in findings { finding.site == site }
+    }
+}
+
+// The rule is neither broken nor has anything to add.
+pub spec fn Rule.is_quiet(self, notes: Notes) -> Bool {
+  not @is_broken(notes) and every site: Site { @learned(notes, site) == notes.at(site) }
+}
+
+// One use of the rule tells all that `next` says.
+pub spec fn Rule.gives(self, notes: Notes, next: Notes) -> Bool {
+  every site: Site { @learned(notes, site).includes(next.at(site)) }
+}
+
+pub proof fn more_notes_teach_more(rule: Rule, less: Notes, more: Notes) {
+  require includes_all(more, less) and not rule.is_broken(more)
+  claim not rule.is_broken(less)
+  claim every site: Site { rule.learned(more, site).includes(rule.learned(less, site)) }
+
+  if rule is :tally(tally) { sums_grow(tally.sites, less, more) }
+}
+
+proof fn sums_grow(sites: [Site], less: Notes, more: Notes) {
+  require includes_all(more, less)
+
+  spec more_weak = sites.sum(site => more.at(site).weak) - sites.sum(site => less.at(site).weak)
+  spec more_strong =
+    sites.sum(site => 2 - less.at(site).strong) - sites.sum(site => 2 - more.at(site).strong)
+  spec still_open =
+    sites.sum(site => 2 - more.at(site).strong) - sites.sum(site => more.at(site).weak)
+  claim more_weak >= 0 and more_strong >= 0 and still_open >= 0
+  claim every site in sites {
+    more.at(site).weak - less.at(site).weak <= more_weak
+      and more.at(site).strong - less.at(site).strong <= more_strong
+      and more.at(site).open() <= still_open
+  }
+
+  if sites.size > 0 { sums_grow(sites[..sites.size - 1], less, more) }
+}
+
+// A change to other sites can't wake a rule.
+pub proof fn stays_quiet(rule: Rule, before: Notes, after: Notes, changed: [Site]) {
+  require rule.is_quiet(before) and not rule.is_about(changed)
+  require every site: Site { changed.has(site) or after.at(site) == before.at(site) }
+  claim rule.is_quiet(after)
+
+  if rule is :tally(tally) {
+    sum_same(tally.sites, site => before.at(site).weak, site => after.at(site).weak)
+    sum_same(tally.sites, site => 2 - before.at(site).strong, site => 2 - after.at(site).strong)
+  }
+}
