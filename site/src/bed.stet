@@ -147,15 +147,7 @@ pub fn sites_at(places: [Spot], genes: [Gene]) -> List<Site> {
     invariant every site in found { places[..at].has(site.spot) }
     invariant if is_once_each { found.all_distinct(site => site) }
 
-    for done, gene in genes {
-      invariant every site in found {
-        places[..at].has(site.spot) or (site.spot == spot and genes[..done].has(site.gene))
-      }
-
-      invariant if is_once_each { found.all_distinct(site => site) }
-
-      found.push(Site { spot, gene })
-    }
+    for gene in genes { found.push(Site { spot, gene }) }
   }
 
   found

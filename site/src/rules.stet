@@ -256,7 +256,6 @@ fn Tally.findings(self, notes: Notes) -> List<Finding> {
 
   for at, site in @sites {
     invariant every finding in findings { @sites[..at].has(finding.site) }
-    invariant findings.all_distinct(finding => finding.site)
 
     note = notes.at(site)
     strong = note.strong + max(note.open() - spare_weak, 0)

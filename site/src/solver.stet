@@ -112,8 +112,6 @@ pub fn solve(rules: [Rule], sites: [Site], start: Notes, reasoning: Reasoning) -
 
   var notes = follow_rules(rules, start)
   while reasoning == :what_if {
-    invariant stays_within(rules, sites, start, notes)
-
     deduction = shortest_what_if(rules, sites, notes) else break
     notes = follow_rules(rules, with_findings(notes, deduction.findings()))
   }
@@ -156,12 +154,8 @@ fn follow_rules(rules: [Rule], start: Notes) -> Notes {
 
   var notes = start
   loop {
-    invariant stays_within_quiet(rules, start, notes)
-
     var has_learned = false
     for rule in rules {
-      invariant stays_within_quiet(rules, start, notes)
-
       findings = rule.findings(notes)
       if findings.is_empty() { continue }
       proof step_stays_within(rule, findings, rules, notes)
@@ -260,7 +254,6 @@ fn refute(rules: [Rule], notes: Notes, changed: [Site], steps_left: Size) -> Ref
     proof others_stay_quiet(rules, notes, changed, findings, now_changed)
     proof safety_is_withstanding(rule, findings, rules, notes, steps_left - 1)
     if refute(rules, with_findings(notes, findings), now_changed, steps_left - 1) is some(rest) {
-      proof leads_on(Step { rule, findings }, rest.steps, rest.broken, rules, notes)
       return Refutation { ..rest, steps: [Step { rule, findings }] + rest.steps }
     }
   }

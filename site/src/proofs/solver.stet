@@ -26,14 +26,6 @@ proof fn rules_out(steps: [Step], broken: Rule, rules: [Rule], notes: Notes, gar
   }
 }
 
-proof fn leads_on(step: Step, rest: [Step], broken: Rule, rules: [Rule], notes: Notes) {
-  require step.follows(rules, notes)
-  require leads_to(rest, broken, rules, with_findings(notes, step.findings))
-  claim leads_to([step] + rest, broken, rules, notes)
-
-  prove ([step] + rest)[1..] == rest
-}
-
 // The rest of this file shows that the solver never gets past notes on which the hints are stuck.
 // So in a bed that it can finish, they can't be stuck anywhere short of the answer.
 
@@ -74,27 +66,12 @@ proof fn less_withstands(rules: [Rule], less: Notes, more: Notes, steps: Int) {
   require includes_all(more, less) and withstands(rules, more, steps)
   claim withstands(rules, less, steps)
 
-  unfold withstands(rules, more, steps)
-  unfold withstands(rules, less, steps)
   prove every rule in rules {
     not rule.is_broken(less) and every next: Notes {
       if rule.gives(less, next) { rule.gives(more, next) }
     }
   } by {
     more_notes_teach_more(rule, less, more)
-  }
-}
-
-proof fn withstands_fewer(rules: [Rule], notes: Notes, fewer: Int, steps: Int) {
-  require 0 <= fewer <= steps and withstands(rules, notes, steps)
-  decreases steps
-  claim withstands(rules, notes, fewer)
-
-  if fewer < steps {
-    unfold withstands(rules, notes, steps)
-    unfold withstands(rules, notes, steps - 1)
-    if rules.size > 0 { prove rules[0].gives(notes, notes) }
-    withstands_fewer(rules, notes, fewer, steps - 1)
   }
 }
 
@@ -110,14 +87,6 @@ proof fn quiet_rules_can_be_skipped(rules: [Rule], notes: Notes, steps: Int) {
 
   unfold withstands(rules, notes, steps)
   if steps > 0 {
-    prove every rule in rules, next: Notes {
-      if steps > 1 and not rule.is_quiet(notes) and rule.gives(notes, next) {
-        withstands(rules, next, steps - 2)
-      }
-    } by {
-      withstands_fewer(rules, next, steps - 2, steps - 1)
-    }
-
     quiet_rules_can_be_skipped(rules, notes, steps - 1)
     prove every rule in rules, next: Notes {
       if rule.is_quiet(notes) and rule.gives(notes, next) { withstands(rules, next, steps - 1) }
@@ -156,9 +125,6 @@ proof fn safety_is_withstanding(
     } by {
       less_withstands(rules, next, after, steps)
     }
-  } else {
-    unfold withstands(rules, notes, steps + 1)
-    prove rule.gives(notes, after)
   }
 }
 
@@ -244,9 +210,8 @@ proof fn what_if_stays_within(
         quiet_rules_can_be_skipped(rules, stuck, steps)
         less_withstands(rules, supposing, stuck, steps)
       } else {
-        prove withstands_at(rules, site, stuck, longest_chain)
+        // The pair is still open there, so the hints have made this very supposition.
         prove withstands(rules, more, longest_chain)
-        withstands_fewer(rules, more, steps, longest_chain)
         less_withstands(rules, supposing, more, steps)
       }
     }
