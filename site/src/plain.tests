@@ -2,7 +2,7 @@
 // clues, and has its own idea of parents, lines and inheritance. Don't let it call the game's code,
 // or one slip would change both.
 import ./bed { Line }
-import ./clues { Clues }
+import ./clues { Clues, Counted }
 
 // A pair is its number of weak copies. The pairs of a bed are listed in reading order, with each
 // plant's color before its height.
@@ -28,7 +28,7 @@ pub fn walk(line: Line, rows: Int) -> List<(Int, Int)> {
   met
 }
 
-fn plants_of(rows: Int) -> List<(Int, Int)> {
+pub fn plants_of(rows: Int) -> List<(Int, Int)> {
   var plants = List<(Int, Int)>()
   for row in 0..rows {
     for place in 0..rows - row { plants.push((row, place)) }
@@ -66,14 +66,15 @@ fn unknowns_of(clues: Clues) -> List<Unknown> {
   unknowns
 }
 
+pub table genes_of(counted: Counted) -> List<Int> {
+  :color  => [0]
+  :height => [1]
+  :both   => [0, 1]
+}
+
 fn sums_of(clues: Clues) -> List<Sum> {
   clues.counts.map(count => {
-    genes: List<Int> = match count.counted {
-      :color => [0]
-      :height => [1]
-      :both => [0, 1]
-    }
-
+    genes = genes_of(count.counted)
     plants = walk(count.line, clues.rows)
     terms = plants.flat_map(plant => genes.map(gene => position(clues.rows, plant, gene)))
     Sum { terms, total: count.weak }
@@ -114,7 +115,7 @@ fn is_in_reach(sum: Sum, unknowns: [Unknown], chosen: [Int]) -> Bool {
   least <= sum.total <= most
 }
 
-fn can_inherit(left: Int, right: Int, weak: Int) -> Bool {
+pub fn can_inherit(left: Int, right: Int, weak: Int) -> Bool {
   copies(left).any(a => copies(right).any(b => a + b == weak))
 }
 
