@@ -52,6 +52,15 @@ test "undo ends a hint that was about the later notes" {
   expect not tab.is_visible("Rub it out")
 }
 
+test "starting a solved bed over opens it to notes again, and it stays counted as solved" {
+  tab = open_tab("/")
+  fill_all(tab, cottage_answer)
+  tab.click("Start over")
+  fill(tab, "A2", "Pp")
+  tab.reload()
+  expect pairs_of(tab, "A2") == "Pp ??" and text_of(tab, ".current").ends_with("solved")
+}
+
 test "a stray key can't spoil a solved bed" {
   tab = open_tab("/")
   fill_all(tab, cottage_answer)
