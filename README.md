@@ -36,34 +36,74 @@ The brief left these open:
 
 - What a flower shows is written in for you, and can't be changed.
 - A plant blooms when both its pairs are filled in, **right or wrong**, so that blooms can't be used
-  to try out guesses. It wilts if its parents couldn't have borne it, and a tag turns red if its
-  count can't be met. Only a hint looks at the answer.
+  to try out guesses. It wilts instead if its parents couldn't have borne it, and a tag turns red if
+  its count can't be met. Only a hint looks at the answer.
 - A solved bed takes no more notes until you undo or start over, and stays counted as solved.
 
 ## What's proved
 
-- The test for whether two parents can have an offspring says yes exactly when it can take one copy
-  from each (genes.stet).
-- Every puzzle has exactly one answer that fits the pedigree, the flowers and the counts
-  (puzzle.stet). The setter itself isn't proved. Each puzzle that it proposes is checked by the
-  solver before it's shown, and the proof is that this check is enough.
-- The solver never rules out a garden that's still possible (rules.stet, solver.stet).
-- The notes that a hint deduces are true of the answer, and a pair that it calls wrong is wrong
-  (hints.stet).
-- While all your notes are right, no rule counts as broken. A bed counts as solved exactly when
-  every pair is the answer's (board.stet).
+**The bed** (genes.stet, bed.stet, clues.stet)
 
-All of that is about the rules as `fits` states them in clues.stet, and about calls that return.
+- The test for whether two parents can have an offspring says yes exactly when it can take one copy
+  from each.
+- A line across is one generation. A slanting line is a founder, its offspring on that side, that
+  one's offspring, and so on. A count takes each pair on its line once, and no others.
+
+**The puzzles** (puzzle.stet, rules.stet, solver.stet)
+
+- Every puzzle has exactly one answer that fits the pedigree, the flowers and the counts. The setter
+  itself isn't proved. Each puzzle that it proposes is checked at run time before it's shown, and
+  the proof is that this check is enough.
+- The solver never rules out a garden that's still possible.
+- What's written in at the start is just what the flowers show. Each count is among the tags that
+  are given to the drawing, and there are no others.
+
+**Your notes** (board.stet)
+
+- A plant wilts exactly when no way of filling in its own and its parents' notes would let them bear
+  it. It blooms exactly when both its pairs are filled in and it hasn't wilted.
+- A tag is broken exactly when no way of filling in its line would give its count. It's met exactly
+  when the line is full and does give it.
+- While all your notes are right, each settled plant blooms, none wilts and no tag is broken.
+- A bed counts as solved exactly when every pair is the answer's, and then every plant is in bloom.
+- What a flower shows can't be changed, and the list of notes that's saved brings back every note.
+
+**Hints** (hints.stet, solver.stet)
+
+- There's a hint exactly when the bed isn't solved, whatever you've written and in whatever order.
+- If a pair is wrong, the hint names a pair that's wrong. Otherwise it adds to your notes, and what
+  it adds is true of the answer.
+- Each step of a hint follows from the one rule that it names, your notes and the steps before it. A
+  "what if?" reaches a broken rule within two steps, and concludes just that what it supposed is
+  false.
+- "Write it in" writes all that the hint concluded, and nothing else. "Rub it out" takes that one
+  pair back to what its flower shows. Each changes something, and neither loses a right note.
+
+**The answer stays hidden** (app.stet, package.stet). The compiler checks that nothing on the page
+but a hint reads the answer out of a puzzle, that only the setter and hints run the solver, and that
+only session.stet asks for a hint. That doesn't cover setter.stet and puzzle.stet, which make and
+hold the answer, or stop new code from reasoning from the clues as a player does.
+
+The proofs are about the rules as `fits` states them in clues.stet, and about calls that return.
+They stop at the values that the views and the session are given, so none says what's on the screen,
+or that the browser keeps what's saved.
 
 ## What's only tested
 
-- Which plants lie on each line, and that `fits` means what the brief does. In 20 beds of each level,
-  a plain search that shares no code with the game finds the same single answer.
-- That the setter finishes, that its beds suit their level, and that the level's own reasoning
-  needs every count. The tests try a sample. All 49,995 beds were also set once by hand, and the setter finished each.
-- That there's always a next hint, and that the words of a hint match its reasoning.
-- Everything that's drawn or clicked: blooming and wilting, the tags and totals, the keys, undo,
-  saving, two tabs at once, zooming, and the layout on a phone.
+- That `fits` means what the brief does. In 20 beds of each level, a plain search with its own
+  lines, parents and inheritance finds the same single answer.
+- That the setter finishes, that its beds suit their level, and that the level's own reasoning needs
+  every count. The tests try a sample.
+- That each bed stays the same puzzle. One bed of each level is written out in full, and 32 of each
+  have a fingerprint of their flowers, counts and answer. `slow/every_bed.sh` sets and fingerprints
+  all 49,995, and the gate doesn't run it.
+- That the words of a hint match its reasoning, that a hint comes only when it's asked for, and that
+  the one on show is for the notes as they are now.
+- That the page draws what the rules say. For four beds of each level, with right and wrong notes,
+  every pod, bloom and tag is read back and compared with a plain model that never sees the answer.
+  Each tag is also tested to point through its own plants, and no others.
+- The rest of what's drawn or clicked: the totals, the keys, undo, saving, two tabs at once,
+  zooming, and the layout on a phone.
 
 ## The code
 
@@ -73,11 +113,13 @@ It's all in site/src, and each file begins by saying what it's for.
 |-|-|
 | The rules, with no state or views | genes, bed, notes, clues, rules, solver, puzzle, setter, levels, board, hints |
 | Words and geometry | wording, explain, layout, keys |
+| Lemmas | proofs/rules, proofs/solver |
 | State | session, progress |
 | Views | app, play, bed_view, plant, pod, tag, bees, picker, cards, chooser, help |
 
 Links and saved notes name a bed only by its level and number. So a change to the setter that
-changes its puzzles would spoil both, and a test pins a few of them.
+changes its puzzles would spoil both. pinned.tests pins some of them, and after a change to the
+setter, the solver or the toolchain, run `slow/every_bed.sh`, which takes a few minutes.
 
 The page uses Stet's look, dialog, toasts, tooltips, shortcuts, icons, extra/undo and
 extra/zoomable. It leaves out widgets/tabs and widgets/menus for choosing a level, since each bed is
