@@ -42,6 +42,15 @@ test "a bed that's zoomed in still takes taps and keys, and stays zoomed in" {
   expect (tab.bounding_box(css(".soil")).width - width).abs() < 1.0
 }
 
+test "an arrow key leaves the bed where it is when it isn't zoomed in" {
+  set_time_limit(120s)
+  tab = open_tab("/?bed=abbey-1")
+  before = tab.bounding_box(css(".soil"))
+  tab.press("right")
+  wait(1s)
+  expect selected(tab) == "A2" and tab.bounding_box(css(".soil")) == before
+}
+
 test "the arrows keep the selected plant in sight when the bed is zoomed in" {
   set_time_limit(120s)
   tab = open_tab("/?bed=abbey-1")
