@@ -1,5 +1,7 @@
 // These need a real layout, so they run in Chromium.
 import test_tabs { BoundingBox, BrowserTab, css, open_blank_tab, open_tab, wait }
+import ./levels { Level }
+import ./plain
 import ./playing { fill, pairs_of, plant, text_of }
 
 with test_tabs
@@ -59,6 +61,54 @@ test "the arrows keep the selected plant in sight when the bed is zoomed in" {
   wait(1s)
   (tip, lawn) = (tab.bounding_box(css(plant("G1"))), tab.bounding_box(css(".lawn")))
   expect selected(tab) == "G1" and lawn.y <= tip.y and bottom(tip) <= bottom(lawn) + 1.0
+}
+
+// It allows a pixel for rounding.
+fn is_within(inner: BoundingBox, outer: BoundingBox) -> Bool {
+  outer.x - 1.0 <= inner.x
+    and outer.y - 1.0 <= inner.y
+    and inner.x + inner.width <= outer.x + outer.width + 1.0
+    and bottom(inner) <= bottom(outer) + 1.0
+}
+
+// The keys that visit every plant, by going along each row and back along the next.
+fn tour(rows: Int) -> List<Text> {
+  var keys = List<Text>()
+  for row in 0..rows {
+    if row > 0 { keys.push("down") }
+    for _ in 1..rows - row {
+      keys.push(if row % 2 == 0 { "right" } else { "left" })
+    }
+  }
+
+  keys
+}
+
+test "in any window and at any zoom, the arrows show each plant, and hide no more than they must" {
+  set_time_limit(5m)
+  (width, height) = each((1280, 800), (2560, 900), (900, 1400), (390, 780))
+  level = each(Level.window, Level.abbey)
+  tab = open_tab("/?bed={level.name}-1")
+  tab.resize(width, height)
+  tab.set_frame_rate(4)
+  zooms = each(0..=2)
+  for _ in 0..zooms { tab.click("Zoom in") }
+
+  frame = tab.bounding_box(css(".lawn"))
+  var visited = Set<Text>()
+  for key in ["left"] + tour(level.rows) {
+    tab.press(key)
+    wait(1s)
+    name = selected(tab)
+    visited.add(name)
+    expect is_within(tab.bounding_box(css("{plant(name)} .plot")), frame)
+    expect is_within(frame, tab.bounding_box(css(".bed")))
+    if zooms == 0 {
+      expect tab.bounding_boxes(css(".bed .plot, .bed .tag")).all(box => is_within(box, frame))
+    }
+  }
+
+  expect visited.size == plain.plants_of(level.rows).size
 }
 
 test "a double click on a plant only selects it" {
