@@ -1,9 +1,10 @@
 // Draws the whole bed: its soil, its plants with their pairs, and the tags on its lines.
+import page
 import ./bed { Line, Site, Spot }
 import ./bees { Bees }
 import ./board { Board }
 import ./genes { Gene }
-import ./layout
+import ./layout { Point }
 import ./plant { Plant, Stage }
 import ./pod { Pod }
 import ./tag { Tag }
@@ -49,7 +50,20 @@ pub view BedView(board: Board, selected: Spot, hinted: [Site], on.select: Spot) 
   </svg>
 }
 
-pub fn focus_plant(spot: Spot) { Window.focus("plant-{spot.row}-{spot.place}") }
+fn plant_id(spot: Spot) -> HtmlName { "plant-{spot.row}-{spot.place}" }
+
+pub fn focus_plant(spot: Spot) { Window.focus(plant_id(spot)) }
+
+// How far across and down the <svg> a plant's middle is, from 0 to 1. It has to be measured, since
+// the <svg> has the window's shape, and the bed takes up only the middle of it.
+pub fn place_of(spot: Spot) -> Point {
+  whole = page.rect(".bed") else panic("the bed isn't drawn")
+  plot = page.rect("#{plant_id(spot)} .plot") else panic("the plant isn't drawn")
+  Point {
+    x: (plot.x + plot.width / 2.0 - whole.x) / whole.width,
+    y: (plot.y + plot.height / 2.0 - whole.y) / whole.height,
+  }
+}
 
 view Planting(board: Board, spot: Spot, is_selected: Bool, on.select) {
   live root = layout.root(spot)
@@ -58,7 +72,7 @@ view Planting(board: Board, spot: Spot, is_selected: Bool, on.select) {
 
   <g
     class="planting"
-    id="plant-{spot.row}-{spot.place}"
+    id={plant_id(spot)}
     data-growth={board.growth(spot).name}
     role="button"
     tabindex={if is_selected { 0 } else { -1 }}

@@ -43,12 +43,6 @@ fn extent(rows: Rows) -> Point {
 
 pub fn view_box(rows: Rows) -> Text { "{top_left.text()} {extent(rows).text()}" }
 
-// How far across and down the drawing a plant is, from 0 to 1.
-pub fn fraction(spot: Spot, rows: Rows) -> Point {
-  offset = middle(spot).plus(top_left, -1.0)
-  Point { x: offset.x / extent(rows).x, y: offset.y / extent(rows).y }
-}
-
 // The edge of the soil, which is a triangle with round corners.
 pub fn outline(rows: Rows) -> Text {
   left = middle(Spot { row: 0, place: 0 })

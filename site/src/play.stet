@@ -2,13 +2,12 @@
 import icons { Icon }
 import extra/zoomable { Zoom, Zoomable }
 import widgets/shortcuts
-import ./bed { Way }
-import ./bed_view { BedView, focus_plant }
+import ./bed { Spot, Way }
+import ./bed_view { BedView, focus_plant, place_of }
 import ./cards { Blooms, CountsThrough, HintCard, Problem, Solved }
 import ./chooser { Onward }
 import ./help { Primer }
 import ./keys { Action }
-import ./layout
 import ./levels { BedName }
 import ./picker { Picker }
 import ./progress
@@ -23,8 +22,7 @@ pub view Play(name: BedName, children: view()) {
   fn move(way: Way) {
     @game.move(way)
     focus_plant(@game.selected)
-    at = layout.fraction(@game.selected, @game.board.rows())
-    @zoom = Zoom.new(scale: @zoom.scale, x: at.x, y: at.y)
+    if @zoom.scale > 1.0 { @zoom = turned_to(@game.selected, @zoom.scale) }
   }
 
   fn run(action: Action) {
@@ -62,6 +60,14 @@ pub view Play(name: BedName, children: view()) {
       </aside>
     </main>
   </div>
+}
+
+// Brings a plant as near to the middle of the frame as it can come while the drawing still fills
+// the frame. Zoomable draws whatever Zoom it's given, so it wouldn't stop at the edge for us.
+fn turned_to(spot: Spot, scale: F64) -> Zoom {
+  at = place_of(spot)
+  margin = 0.5 / scale
+  Zoom.new(scale: scale, x: at.x.clamp(margin, 1.0 - margin), y: at.y.clamp(margin, 1.0 - margin))
 }
 
 view Lawn(game: session, edit zoom: Zoom) {
