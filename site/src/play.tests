@@ -19,6 +19,14 @@ test "a key that goes against a flower does nothing, and leaves nothing to undo"
   expect pairs_of(tab, "A1") == "P? tt" and tab.is_disabled("Undo")
 }
 
+test "a digit that's held down leaves its pair written" {
+  tab = open_tab("/")
+  tab.key_down("1")
+  tab.key_repeat("1")
+  tab.key_up("1")
+  expect pairs_of(tab, "A1") == "PP tt"
+}
+
 test "undo and redo step through the notes" {
   tab = open_tab("/")
   fill(tab, "A2", "PP tt")
