@@ -1,5 +1,6 @@
-import test_tabs { css, open_tab }
-import ./playing { cottage_answer, fill, fill_all, pairs_of, plant, text_of }
+import test_tabs { BrowserTab, css, open_tab }
+import ./keys
+import ./playing { cottage_answer, fill, fill_all, pairs_of, plant, pods_in, text_of }
 
 with test_tabs
 
@@ -25,6 +26,40 @@ test "a digit that's held down leaves its pair written" {
   tab.key_repeat("1")
   tab.key_up("1")
   expect pairs_of(tab, "A1") == "PP tt"
+}
+
+// There are two steps to undo and two to redo, and room to move two plants right or down.
+fn open_in_mid_game(browser: Str) -> BrowserTab {
+  tab = open_tab("/", browser: browser)
+  fill(tab, "A2", "Pp Tt PP TT")
+  for _ in 0..2 { tab.click("Undo") }
+  tab.focus(css(plant("A2")))
+  tab
+}
+
+// Undo is pressed until it runs out, so that a step which doesn't show yet is counted too.
+fn screens_back_to_start(tab: BrowserTab) -> List<Text> {
+  var screens: List<Text> = [tab.screen()]
+  while not tab.is_disabled("Undo") {
+    tab.click("Undo")
+    screens.push(pods_in(tab, ".bed"))
+  }
+
+  screens
+}
+
+test "a key that's held down acts once, except that moves, undo and redo go on" {
+  set_time_limit(120s)
+  command = each(keys.commands())
+  (held, tapped) = (open_in_mid_game("held"), open_in_mid_game("tapped"))
+  chord = command.keys.split('+').list().map(key => Text(if key == "mod" { "ctrl" } else { key }))
+  for key in chord { held.key_down(key) }
+  held.key_repeat(chord[chord.size - 1])
+  for key in reverse chord { held.key_up(key) }
+
+  taps = if command.id is :move(_) | :undo | :redo { 2 } else { 1 }
+  for _ in 0..taps { tapped.press(chord.join("+")) }
+  expect screens_back_to_start(held) == screens_back_to_start(tapped)
 }
 
 test "undo and redo step through the notes" {
