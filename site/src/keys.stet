@@ -6,6 +6,9 @@ import ./notes { Note }
 
 pub type Action = move(Way) | choose(Gene, Note) | rub_out | hint | close_hint | undo | redo
 
+// Whether it goes on while its key is held down. A choice mustn't, since a second one rubs it out.
+pub fn Action.repeats(self) -> Bool { self is :move(_) | :undo | :redo }
+
 // The notes, in the order of their buttons and keys. The three whole pairs come first.
 pub const choices = [Note.both_strong, :one_of_each, :both_weak, :one_strong, :one_weak]
 

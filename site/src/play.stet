@@ -7,7 +7,7 @@ import ./bed_view { BedView, focus_plant, place_of }
 import ./cards { Blooms, CountsThrough, HintCard, Problem, Solved }
 import ./chooser { Onward }
 import ./help { Primer }
-import ./keys { Action }
+import ./keys
 import ./levels { BedName }
 import ./picker { Picker }
 import ./progress
@@ -25,7 +25,9 @@ pub view Play(name: BedName, children: view()) {
     if @zoom.scale > 1.0 { @zoom = turned_to(@game.selected, @zoom.scale) }
   }
 
-  fn run(action: Action) {
+  fn press(key: KeyEvent) {
+    action = @listener.press(key, keys.commands()) else return
+    if key.repeat and not action.repeats() { return }
     match action {
       :move(way) => move(way)
       :choose(gene, note) => @game.choose(gene, note)
@@ -37,10 +39,7 @@ pub view Play(name: BedName, children: view()) {
     }
   }
 
-  <div
-    class="page"
-    on.keydown={if @listener.press(event, keys.commands()) is some(action) { run(action) }}
-  >
+  <div class="page" on.keydown={press(event)}>
     children()
     <main>
       <Lawn game={@game} zoom={edit @zoom}/>
