@@ -19,3 +19,64 @@ test "a new note keeps one from another tab that this tab hadn't heard of" {
   tab.reload()
   expect pairs_of(tab, "A2") == "PP tt" and pairs_of(tab, "C1") == "Pp ??"
 }
+
+type Change = choose | rub_out | follow_hint | undo | redo | start_over
+
+// It presses keys where it can, since a button may be disabled.
+fn make(tab: BrowserTab, change: Change) {
+  match change {
+    :choose => tab.press("7")
+    :rub_out => tab.press("backspace")
+    :follow_hint => {
+      tab.press("h")
+      for _ in 0..2 { tab.press("enter") }
+    }
+    :undo => tab.press("ctrl+z")
+    :redo => tab.press("ctrl+shift+z")
+    :start_over => tab.click("Start over")
+  }
+}
+
+test "no change loses another tab's note, and Undo brings it back after Start over" {
+  tab = open_tab("/")
+  fill(tab, "A2", "PP tt")
+  make(tab, :undo)
+  write_unheard(tab)
+
+  change = each(Change.all)
+  make(tab, change)
+  if change == :start_over { make(tab, :undo) }
+  tab.reload()
+  expect pairs_of(tab, "C1") == "Pp ??"
+
+  // The other tab's write ends this one's history and its hint, so they have nothing to do.
+  expect pairs_of(tab, "A2") == match change {
+    :choose => "PP Tt"
+    :rub_out => "?? ??"
+    :follow_hint | :undo | :redo | :start_over => "PP ??"
+  }
+}
+
+test "undoing a change never loses another tab's note either" {
+  tab = open_tab("/")
+  fill(tab, "A2", "PP")
+  write_unheard(tab)
+  make(tab, each(Change.choose, Change.rub_out))
+  for _ in 0..2 { make(tab, :undo) }
+  tab.reload()
+  expect pairs_of(tab, "A2") == "PP ??" and pairs_of(tab, "C1") == "Pp ??"
+}
+
+test "while the browser can't save, each change still builds on the one before" {
+  tab = open_tab("/")
+  fill(tab, "A2", "PP")
+  tab.set_storage_full(true)
+  fill(tab, "C1", "Pp Tt")
+  make(tab, :undo)
+  expect pairs_of(tab, "A2") == "PP ??" and pairs_of(tab, "C1") == "Pp ??"
+
+  tab.set_storage_full(false)
+  make(tab, :redo)
+  tab.reload()
+  expect pairs_of(tab, "A2") == "PP ??" and pairs_of(tab, "C1") == "Pp Tt"
+}
