@@ -47,14 +47,19 @@ pub helper session(name: BedName) {
     write(sites.map(site => Finding { site, note: @puzzle.given.at(site) }))
   }
 
-  pub fn start_over() { change_to([]) }
+  pub fn start_over() {
+    catch_up()
+    change_to([])
+  }
 
   pub fn go_back() {
+    catch_up()
     var entries = @board.written()
     if @history.undo(edit entries) { keep(entries) }
   }
 
   pub fn go_forward() {
+    catch_up()
     var entries = @board.written()
     if @history.redo(edit entries) { keep(entries) }
   }
@@ -64,11 +69,13 @@ pub helper session(name: BedName) {
   pub fn dismiss_hint() { @hint = none }
 
   pub fn follow_hint() {
+    catch_up()
     if @hint is some(hint) { write(hint.remedy(@board)) }
   }
 
   // A solved bed takes no more notes, so that a stray key can't spoil it.
   fn write(take entries: List<Finding>) {
+    catch_up()
     if @board.is_solved() { return }
     change_to(@board.after_writing(entries).written())
   }
@@ -85,6 +92,10 @@ pub helper session(name: BedName) {
     @hint = none
     if @board.is_solved() { progress.record_solved(name) }
   }
+
+  // A save replaces all of a bed's notes, so each change first reads any that another tab has saved
+  // and the browser hasn't yet told of. Those end the history and the hint, as usual.
+  fn catch_up() { @saved.read_again() }
 
   fn forget_the_past() {
     @history.clear()
