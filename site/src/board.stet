@@ -76,6 +76,9 @@ pub fn Board.broken_rules(self) -> List<Rule> {
   // A player who has made no mistake is never told of one.
   claim if @is_right() { result.is_empty() }
 
+  // One who has filled the bed wrongly is always told of something.
+  claim if @is_full() and not @is_solved() { not result.is_empty() }
+
   @puzzle.rules.filter(rule => rule.is_broken(@notes))
 }
 

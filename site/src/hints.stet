@@ -28,6 +28,11 @@ pub fn hint_for(board: Board) -> Hint? {
   claim (result is none) == board.is_solved()
   claim if result is some(hint) { hint.suits(board) }
 
+  // A "what if?" tells the player that no one clue is enough.
+  claim if result is some(:deduction(:what_if(_, _, _))) {
+    every rule in board.puzzle.rules { rule.is_quiet(board.notes) }
+  }
+
   sites = bed.sites(board.rows())
   for site in sites {
     if not board.notes.at(site).allows(board.puzzle.peek().at(site)) { return :mistake(site) }

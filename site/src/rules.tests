@@ -1,3 +1,4 @@
+import ./plain
 import ./sketch { family, noted, spelled, top_row }
 
 // The notes on a rule's sites after it's been used once, or "broken".
@@ -42,6 +43,32 @@ test "a count fills in what it can" {
 test "a count is broken by too many weak copies, or too little room for them" {
   expect after(top_row(:color, 1), "pp ?? ??") == "broken"
   expect after(top_row(:color, 4), "PP P? ??") == "broken"
+}
+
+// Each way to choose three things from the list, with repeats.
+fn triples<T: Copy>(items: [T]) -> List<List<T>> {
+  items.flat_map(a => items.flat_map(b => items.map(c => [a, b, c])))
+}
+
+test "a rule has something to add exactly when it rules out a pair that the notes allow" {
+  rule = each([family()] + List.filled_by(7, weak => top_row(:color, weak)))
+  obeying = triples(Pair.all).filter(pairs => match rule {
+    :cross(_) => plain.can_inherit(pairs[0].weak, pairs[1].weak, pairs[2].weak)
+    :tally(tally) => pairs.sum(pair => pair.weak) == tally.count.weak
+  })
+
+  for written in triples(Note.all) {
+    notes = noted(rule.sites(), written.map(note => note.spelled(:color)).join(" "))
+    left = obeying.filter(pairs => [0, 1, 2].all(i => written[i].allows(pairs[i])))
+    expect rule.is_broken(notes) == left.is_empty()
+    if left.is_empty() { continue }
+
+    rules_one_out = [0, 1, 2].any(i => {
+      Pair.all.any(pair => written[i].allows(pair) and not left.any(pairs => pairs[i] == pair))
+    })
+
+    expect rule.findings(notes).is_empty() == not rules_one_out
+  }
 }
 
 test "a bed has a cross for each gene of each plant below the founders" {

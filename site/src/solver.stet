@@ -134,6 +134,10 @@ pub fn next_deduction(rules: [Rule], sites: [Site], notes: Notes) -> Deduction? 
     }
   }
 
+  claim if breaks_none(rules, notes) and result is some(:what_if(_, _, _)) {
+    every rule in rules { rule.is_quiet(notes) }
+  }
+
   for at, rule in rules {
     invariant if breaks_none(rules, notes) { are_quiet(rules[..at], notes) }
 
