@@ -1,4 +1,5 @@
-import test_tabs { css, open_tab }
+import test_tabs { css, open_tab, wait }
+import ./keys
 import ./playing { fill, pairs_of, text_of }
 
 with test_tabs
@@ -37,6 +38,26 @@ test "a hint stays while the player looks around, and goes when the notes change
   expect not tab.is_visible("Write it in")
   tab.click("Hint")
   expect tab.is_visible("Tell me more")
+}
+
+test "only H and the Hint button bring a hint, even with a wrong note on the bed" {
+  set_time_limit(120s)
+  tab = open_tab("/")
+  tab.set_frame_rate(1)
+  fill(tab, "C1", "PP")
+  wait(10m)
+  expect tab.count(css(".hint, .hinted")) == 0
+
+  for command in keys.commands() {
+    tab.press(command.keys.replace("mod", "ctrl"))
+    expect (tab.count(css(".hint, .hinted")) > 0) == (command.id == :hint)
+    tab.press("escape")
+  }
+
+  for button in ["Undo", "Redo", "Start over", "Next bed", "Previous bed", "Hint"] {
+    tab.click(button)
+    expect (tab.count(css(".hint, .hinted")) > 0) == (button == "Hint")
+  }
 }
 
 test "a what-if is explained step by step, and the hints go on to the end of the bed" {
