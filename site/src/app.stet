@@ -10,6 +10,7 @@ import ./levels { BedName }
 import ./play { Play }
 import ./progress
 import ./puzzle { Puzzle }
+import ./rules { Rule }
 import ./setter
 import ./solver
 
@@ -20,6 +21,7 @@ const config = site.Config { base: "./" }
 claim never uses Puzzle.peek except [hint_for]
 claim never uses solver.solve except [setter.set]
 claim never uses solver.next_deduction except [setter.set, hint_for]
+claim never uses Rule.findings except [setter.set, hint_for]
 
 live asked_for = router.query("bed")
 live name = BedName.from_slug(@asked_for else "") else progress.latest
