@@ -12,6 +12,26 @@ been tried only in Chromium.
     stet test           # runs the tests, some of them in Chromium
     stet release        # writes the site to site/dist, which works from any folder
 
+## Questions for the owner
+
+The brief doesn't settle these. Each says what the page does today, and then the alternative.
+
+1. **Should a wrong plant bloom?** It does, unless its parents couldn't have borne it, so a bed can
+   read "10 of 10 in bloom" beside a red tag. Blooming only when right would let players try out
+   guesses. Holding back the blooms on a red tag's line wouldn't.
+2. **Should a count stay if deeper reasoning could do without it?** It does, so that each level can
+   be solved by its own reasoning. Taking such counts out would change the beds that links name.
+3. **Should "Start over" ask first?** It doesn't. Undo brings the notes back, but not after a reload
+   or a visit to another bed.
+4. **Should a phone have "Previous bed" and "Next bed"?** A narrow window hides them, and the chooser
+   leads to a level's first unsolved bed. So there, only a link skips a bed or returns to a solved
+   one. The chooser could take a number.
+5. **Should a solved bed's notes be kept for good?** They are, so the browser's 5 MB would fill after
+   roughly 1,500 of the largest beds, and the page would then say that it can't save. It could drop
+   the notes of beds that were solved long ago.
+6. **May two beds be the same puzzle?** The 9,999 window boxes are 9,386 different puzzles, with no
+   repeat in the first 100. Replacing the repeats would change the beds that links name.
+
 ## Playing
 
 Pick a plant, and choose its pairs: `PP`, `Pp` or `pp` for color, and `TT`, `Tt` or `tt` for height.
@@ -39,6 +59,10 @@ The brief left these open:
   to try out guesses. It wilts instead if its parents couldn't have borne it, and a tag turns red if
   its count can't be met. Only a hint looks at the answer.
 - A solved bed takes no more notes until you undo or start over, and stays counted as solved.
+- A key that's held down acts once, except that the arrows, undo and redo go on.
+- The arrows move the view only when it's zoomed in, to keep the selected plant in sight.
+- Tabs on one bed share their notes, and a change in one ends the other's hint and its Undo. A
+  browser has no lock on its storage, so if both save within a few milliseconds, one may be lost.
 
 ## What's proved
 
@@ -66,6 +90,7 @@ The brief left these open:
   when the line is full and does give it.
 - While all your notes are right, each settled plant blooms, none wilts and no tag is broken.
 - A bed counts as solved exactly when every pair is the answer's, and then every plant is in bloom.
+  If it's full but not solved, there's a broken rule to tell you of.
 - What a flower shows can't be changed, and the list of notes that's saved brings back every note.
 
 **Hints** (hints.stet, solver.stet)
@@ -75,7 +100,7 @@ The brief left these open:
   it adds is true of the answer.
 - Each step of a hint follows from the one rule that it names, your notes and the steps before it. A
   "what if?" reaches a broken rule within two steps, and concludes just that what it supposed is
-  false.
+  false. It comes only when the solver gets nothing more from any one rule.
 - "Write it in" writes all that the hint concluded, and nothing else. "Rub it out" takes that one
   pair back to what its flower shows. Each changes something, and neither loses a right note.
 
@@ -97,6 +122,8 @@ or that the browser keeps what's saved.
 - That each bed stays the same puzzle. One bed of each level is written out in full, and 32 of each
   have a fingerprint of their flowers, counts and answer. `slow/every_bed.sh` sets and fingerprints
   all 49,995, and the gate doesn't run it.
+- That the solver gets all there is from one rule. That's tried for every way to fill in a family's
+  three pairs, or a line of three.
 - That the words of a hint match its reasoning, that a hint comes only when it's asked for, and that
   the one on show is for the notes as they are now.
 - That the page draws what the rules say. For four beds of each level, with right and wrong notes,
