@@ -23,12 +23,12 @@ The brief doesn't settle these. Each says what the page does today, and then the
    be solved by its own reasoning. Taking such counts out would change the beds that links name.
 3. **Should "Start over" ask first?** It doesn't. Undo brings the notes back, but not after a reload
    or a visit to another bed.
-4. **Should a phone have "Previous bed" and "Next bed"?** A narrow window hides them, and the chooser
-   leads to a level's first unsolved bed. So there, only a link skips a bed or returns to a solved
-   one. The chooser could take a number.
-5. **Should a solved bed's notes be kept for good?** They are, so the browser's 5 MB would fill after
-   roughly 1,500 of the largest beds, and the page would then say that it can't save. It could drop
-   the notes of beds that were solved long ago.
+4. **Should a phone have "Previous bed" and "Next bed"?** A narrow window hides them, and the
+   chooser leads to a level's first unsolved bed. So there, only a link skips a bed or returns to a
+   solved one. The chooser could take a number.
+5. **Should a solved bed's notes be kept for good?** They are, so the browser's 5 MB would fill
+   after roughly 1,500 of the largest beds, and the page would then say that it can't save. It could
+   drop the notes of beds that were solved long ago.
 6. **May two beds be the same puzzle?** The 9,999 window boxes are 9,386 different puzzles, with no
    repeat in the first 100. Replacing the repeats would change the beds that links name.
 
