@@ -12,31 +12,12 @@ been tried only in Chromium.
     stet test           # runs the tests, some of them in Chromium
     stet release        # writes the site to site/dist, which works from any folder
 
-## Questions for the owner
-
-The brief doesn't settle these. Each says what the page does today, and then the alternative.
-
-1. **Should a wrong plant bloom?** It does, unless its parents couldn't have borne it, so a bed can
-   read "10 of 10 in bloom" beside a red tag. Blooming only when right would let players try out
-   guesses. Holding back the blooms on a red tag's line wouldn't.
-2. **Should a count stay if deeper reasoning could do without it?** It does, so that each level can
-   be solved by its own reasoning. Taking such counts out would change the beds that links name.
-3. **Should "Start over" ask first?** It doesn't. Undo brings the notes back, but not after a reload
-   or a visit to another bed.
-4. **Should a phone have "Previous bed" and "Next bed"?** A narrow window hides them, and the
-   chooser leads to a level's first unsolved bed. So there, only a link skips a bed or returns to a
-   solved one. The chooser could take a number.
-5. **Should a solved bed's notes be kept for good?** They are, so the browser's 5 MB would fill
-   after roughly 1,500 of the largest beds, and the page would then say that it can't save. It could
-   drop the notes of beds that were solved long ago.
-6. **May two beds be the same puzzle?** The 9,999 window boxes are 9,386 different puzzles, with no
-   repeat in the first 100. Replacing the repeats would change the beds that links name.
-
 ## Playing
 
 Pick a plant, and choose its pairs: `PP`, `Pp` or `pp` for color, and `TT`, `Tt` or `tt` for height.
 If you know only one copy, note that, as in `?p`. The arrow keys move, the digits choose, and H asks
-for a hint, which first says where to look and then explains. "How to play" has the rest.
+for a hint, which first says where to look and then explains. W begins a "what if?" in pencil. "How
+to play" has the rest.
 
 There are five levels, from 6 plants to 28, with 9,999 numbered beds in each. From the third level
 on, some tags count both genes together, and the last two call for a short "what if?". The address
@@ -50,19 +31,70 @@ kept in the browser.
 - Deductions rest on what's possible, and never on likely ratios.
 - The setter adds counts until no pair is undecided, and then takes out any that the level's own
   reasoning can do without. Someone who reasons more deeply may not need all that are left: in some
-  beds, such as `cottage-3`, the answer is still the only one with a count taken away.
+  beds, such as `cottage-3`, the answer is still the only one with a count taken away. Such a count
+  stays, so that each level can be solved by its own reasoning.
 
 The brief left these open:
 
 - What a flower shows is written in for you, and can't be changed.
 - A plant blooms when both its pairs are filled in, **right or wrong**, so that blooms can't be used
   to try out guesses. It wilts instead if its parents couldn't have borne it, and a tag turns red if
-  its count can't be met. Only a hint looks at the answer.
+  its count can't be met. So a bed can read "10 of 10 in bloom" beside a red tag. Only a hint looks
+  at the answer.
 - A solved bed takes no more notes until you undo or start over, and stays counted as solved.
+- "Start over" doesn't ask first. Undo brings the notes back, but not after a reload or a visit to
+  another bed.
 - A key that's held down acts once, except that the arrows, undo and redo go on.
 - The arrows move the view only when it's zoomed in, to keep the selected plant in sight.
 - Tabs on one bed share their notes, and a change in one ends the other's hint and its Undo. A
   browser has no lock on its storage, so if both save within a few milliseconds, one may be lost.
+
+### Trials in pencil
+
+Ordinary notes are ink. A trial tries out one supposition in pencil. These must always hold:
+
+- If your ink is right, "Rule it out" never writes a wrong note, whatever you've penciled.
+- Penciling never changes your ink, and "Drop it" leaves the bed exactly as it was before the trial.
+- A trial never looks at the answer, and only "Show me" pencils anything for you.
+
+And this is how one goes:
+
+- **Beginning.** After "What if?" or W, the next note that you choose is the supposition, and a
+  second press cancels. It isn't offered on a solved bed, while the ink breaks a rule, or during
+  another trial.
+- **Pencil** can only add to the ink or to the supposition, and rubbing out goes back to those.
+  Blooms, wilting, tags and their cards read ink and pencil together, but the bed is never solved.
+- **Ending.** "Drop it" removes the pencil, and "Keep it" inks all of it, right or wrong. "Rule it
+  out" removes it, and inks the note that allows just what the ink allowed and the supposition
+  didn't.
+- **"Rule it out" is offered** exactly when a rule is broken by the ink, the supposition and the
+  penciled copies that are forced. A copy is forced if one family or one tag leaves no other choice,
+  given the ink, the supposition and the penciled copies that are already forced. If a rule is
+  broken only with the help of other pencil, the card names a plant in that rule whose pencil isn't
+  forced. No note says "PP or pp", so Pp or Tt supposed on a wholly open pair can't be ruled out.
+- **Hints** can't be had during a trial. A "what if?" hint, once explained, offers "Show me", which
+  opens a trial with its supposition and steps. Its words stay until that trial changes or ends.
+- **Undo** takes back the supposition, a change of pencil, "Show me", an ending or "Start over" as
+  one step each. A trial is saved with its bed and shared between tabs. Older saves open as ink.
+
+The ticket for trials left these open:
+
+- Pressing "What if?" already closes the hint. Until you choose, there's no hint or rubbing out, and
+  only a note that adds to the ink can be chosen. The wait isn't saved or a step of Undo. Undo, Redo
+  and "Start over" cancel it, and so does a change in another tab after which it isn't offered.
+- The words of "Show me" are saved with its trial. So they outlast a reload, show in other tabs, and
+  come back when Undo or Redo brings back that trial as it was.
+- If another tab has just changed the bed, and this one hasn't shown that yet, an ending does
+  nothing. Nor does a choice that was meant for pencil, if it would now be ink.
+
+### Limits
+
+- A narrow window has no "Previous bed" or "Next bed", and the chooser leads to a level's first
+  unsolved bed. So on a phone, only a link skips a bed or returns to a solved one.
+- A solved bed's notes are kept for good. The browser's 5 MB would fill after roughly 1,500 of the
+  largest beds, and the page would then say that it can't save.
+- Two beds may be the same puzzle. The 9,999 window boxes are 9,386 different puzzles, with no
+  repeat in the first 100.
 
 ## What's proved
 
