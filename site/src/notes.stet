@@ -59,6 +59,19 @@ pub fn Note.merged(self, other: Note) -> Note? {
   Note.with_copies(max(@strong, other.strong), max(@weak, other.weak))
 }
 
+// The note that allows just what this one does and the other doesn't, if there is such a note.
+pub fn Note.without(self, other: Note) -> Note? {
+  claim every note: Note {
+    (result == note) == every pair: Pair {
+      note.allows(pair) == (@allows(pair) and not other.allows(pair))
+    }
+  }
+
+  Note.all.first_where(note => {
+    Pair.all.all(pair => note.allows(pair) == (@allows(pair) and not other.allows(pair)))
+  })
+}
+
 // How the plant looks, if the note is enough to tell.
 pub fn Note.look(self) -> Allele? {
   claim every look: Allele {
@@ -86,3 +99,6 @@ pub spec fn includes_all(more: Notes, less: Notes) -> Bool {
 expect Note.all.map(note => note.spelled(:height)) == ["??", "T?", "?t", "TT", "Tt", "tt"]
 expect Note.one_strong.merged(:one_weak) == :one_of_each
 expect Note.one_strong.merged(:both_weak) is none
+
+expect Note.all.map(note => Note.blank.without(note)?.spelled(:color) else "none")
+  == ["none", "pp", "PP", "?p", "none", "P?"]

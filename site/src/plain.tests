@@ -6,9 +6,9 @@ import ./clues { Clues, Counted }
 
 // A pair is its number of weak copies. The pairs of a bed are listed in reading order, with each
 // plant's color before its height.
-data Unknown { choices: List<Int>, parents: (Int, Int)? }
+pub data Unknown { choices: List<Int>, parents: (Int, Int)? }
 
-data Sum { terms: List<Int>, total: Int }
+pub data Sum { terms: List<Int>, total: Int }
 
 // The row and place of each plant that's met by walking along a line from its first plant.
 pub fn walk(line: Line, rows: Int) -> List<(Int, Int)> {
@@ -41,7 +41,7 @@ fn position(rows: Int, plant: (Int, Int), gene: Int) -> Int {
   (plants_of(rows).find(plant) else panic("there's no such plant")) * 2 + gene
 }
 
-fn unknowns_of(clues: Clues) -> List<Unknown> {
+pub fn unknowns_of(clues: Clues) -> List<Unknown> {
   var unknowns = List<Unknown>()
   for (row, place) in plants_of(clues.rows) {
     flower = clues.flowers.first_where(seen => seen.spot.row == row and seen.spot.place == place)
@@ -72,7 +72,7 @@ pub table genes_of(counted: Counted) -> List<Int> {
   :both   => [0, 1]
 }
 
-fn sums_of(clues: Clues) -> List<Sum> {
+pub fn sums_of(clues: Clues) -> List<Sum> {
   clues.counts.map(count => {
     genes = genes_of(count.counted)
     plants = walk(count.line, clues.rows)

@@ -1,8 +1,10 @@
 // A "what if?" that the player tries out in pencil, on top of their notes in ink.
 import ./bed { Site }
 import ./board { Board }
+import ./forcing { has_all_forced, with_forced }
 import ./notes { Note, Notes, includes_all }
 import ./rules { Finding }
+import ./solver { are_written, breaks_none, with_findings }
 
 // `board` has the ink and the pencil together.
 pub type Trial {
@@ -78,15 +80,64 @@ pub fn Trial.penciled(self) -> List<Finding> {
     .map(site => Finding { site, note: @board.notes.at(site) })
 }
 
-pub type Ending = drop | keep
+// The ink, the supposition, and the penciled copies that are forced.
+fn Trial.forced(self) -> Notes {
+  with_forced(@ink.puzzle.rules, with_findings(@ink.notes, [@supposed]), @board.notes)
+}
 
-// The ink that's left when the trial ends in this way.
-pub fn Trial.ended(self, ending: Ending) -> Board {
-  claim if ending == :drop { identical(result, @ink) }
-  claim if ending == :keep { identical(result, @board) }
+// With `unforced`, a rule is broken, but not by forced copies alone. It names a pair in that rule.
+pub type Verdict = unbroken | unforced(Site) | refuted
+
+// There's no way to take the ink, the supposition and all the pencil that they force, and still
+// keep every rule.
+pub spec fn Trial.is_refuted(self) -> Bool {
+  every notes: Notes {
+    if includes_all(notes, with_findings(@ink.notes, [@supposed]))
+        and has_all_forced(notes, @ink.puzzle.rules, @board.notes) {
+      not breaks_none(@ink.puzzle.rules, notes)
+    }
+  }
+}
+
+pub fn Trial.verdict(self) -> Verdict {
+  claim (result == :refuted) == @is_refuted()
+  claim (result == :unbroken) == breaks_none(@ink.puzzle.rules, @board.notes)
+  claim if result is :unforced(site) { @forced().at(site) != @board.notes.at(site) }
+
+  broken = @board.broken_rules().first() else return :unbroken
+  forced = @forced()
+  if @ink.puzzle.rules.any(rule => rule.is_broken(forced)) { return :refuted }
+  guess = broken.sites().first_where(site => forced.at(site) != @board.notes.at(site))
+  :unforced(guess else panic("the forced copies break this rule too"))
+}
+
+// What's left if the supposition is false. No note says "PP or pp", so then it's none.
+pub fn Trial.opposite(self) -> Finding? {
+  claim (result is none)
+    == (@ink.notes.at(@supposed.site) == :blank and @supposed.note == :one_of_each)
+
+  Finding { ..@supposed, note: try @ink.notes.at(@supposed.site).without(@supposed.note) }
+}
+
+pub type Ending = drop | keep | rule_out
+
+// The ink that's left when the trial ends in this way, or none if that isn't offered.
+pub fn Trial.ended(self, ending: Ending) -> Board? {
+  claim match (ending, result) {
+    (:drop, some(after)) => identical(after, @ink)
+    (:keep, some(after)) => identical(after, @board)
+    (:rule_out, some(after)) => @is_refuted()
+      and @opposite() is some(opposite)
+      and are_written([opposite], @ink.notes, after.notes)
+    (_, none) => ending == :rule_out and (not @is_refuted() or @opposite() is none)
+  }
+
+  // If the ink is right, "Rule it out" never writes a wrong note, whatever has been penciled.
+  claim if ending == :rule_out and @ink.is_right() and result is some(after) { after.is_right() }
 
   match ending {
     :drop => @ink
     :keep => @board
+    :rule_out => if @verdict() == :refuted { @ink.after_writing([try @opposite()]) } else { none }
   }
 }

@@ -34,8 +34,8 @@ test "pencil can add to the supposition, and go back to it, but no further" {
 test "dropping a trial leaves the ink, and keeping it inks the pencil, even if it's wrong" {
   trial = supposing(inked(a2, :one_strong), site_at(0, 0), :both_strong)
     .after_penciling([Finding { site: a2, note: :one_of_each }])
-  expect spelled([site_at(0, 0), a2], trial.ended(:drop).notes) == "P? P?"
-  expect spelled([site_at(0, 0), a2], trial.ended(:keep).notes) == "PP Pp"
+  expect trial.ended(:drop).map(ink => spelled([site_at(0, 0), a2], ink.notes)) == "P? P?"
+  expect trial.ended(:keep).map(ink => spelled([site_at(0, 0), a2], ink.notes)) == "PP Pp"
 }
 
 test "what's penciled restores the trial" (entries: List<Finding>) {
