@@ -10,12 +10,13 @@ import ./pod { Pod }
 import ./tag { Tag }
 import ./wording
 
-pub view BedView(board: Board, selected: Spot, hinted: [Site], on.select: Spot) {
+// `board` has the ink and any pencil together.
+pub view BedView(board: Board, ink: Board, selected: Spot, hinted: [Site], on.select: Spot) {
   live rows = board.rows()
 
   <svg
     class="bed"
-    class.solved={board.is_solved()}
+    class.solved={ink.is_solved()}
     viewBox={layout.view_box(@rows)}
     role="group"
     aria-label="The flower bed"
@@ -46,7 +47,7 @@ pub view BedView(board: Board, selected: Spot, hinted: [Site], on.select: Spot) 
       at = layout.pod(site)
       <rect class="hinted" x={at.x - 30.0} y={at.y - 17.0} width="60" height="34" rx="17"/>
     }
-    if board.is_solved() { <Bees rows={@rows}/> }
+    if ink.is_solved() { <Bees rows={@rows}/> }
   </svg>
 }
 

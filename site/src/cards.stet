@@ -4,6 +4,7 @@ import ./board { Board }
 import ./explain
 import ./hints { Hint }
 import ./tag { TagIcon }
+import ./trial { Ending, Trial }
 import ./wording
 
 pub view Blooms(board: Board) {
@@ -57,6 +58,16 @@ pub view HintCard(hint: Hint, board: Board, on.follow, on.dismiss) {
         <button autofocus on.click={@is_explained = true}>"Tell me more"</button>
       }
       <button class="ghost" on.click={on.dismiss()}>"Close"</button>
+    </div>
+  </section>
+}
+
+pub view TrialCard(trial: Trial, on.end: Ending) {
+  <section class="notice trial" aria-label="Trial in pencil">
+    <h3 aria-live="polite">{explain.what_if(trial.supposed)}</h3>
+    <div class="row">
+      <button on.click={on.end(:drop)}>"Drop it"</button>
+      <button on.click={on.end(:keep)}>"Keep it"</button>
     </div>
   </section>
 }

@@ -16,11 +16,18 @@ pub fn nudge(hint: Hint, rows: Rows) -> Text {
         "Compare the {cross.offspring.gene.name} of {name(cross.offspring)} with its parents'."
       :tally(tally) => "Count along {line_name(tally.count.line, rows)}."
     }
-    :deduction(:what_if(supposed, _, _)) => {
-      pair = supposed.note.spelled(supposed.site.gene)
-      "No one clue is enough now. What if {name(supposed.site)} were {pair}?"
-    }
+    :deduction(:what_if(supposed, _, _)) => "No one clue is enough now. {what_if(supposed)}"
   }
+}
+
+// Such as "What if B2 were Pp?", or "What if B2 had a p?" if its other copy is open.
+pub fn what_if(supposed: Finding) -> Text {
+  (site, note) = (supposed.site, supposed.note)
+  if note.is_settled() {
+    return "What if {name(site)} were {note.spelled(site.gene)}?"
+  }
+
+  "What if {name(site)} had a {known_copy(site, note)}?"
 }
 
 // The whole argument, in short paragraphs.
@@ -134,7 +141,11 @@ fn statuses(findings: [Finding]) -> Text {
 // Such as "B2 is Pp", or "B2 has a p" if its other copy is open.
 fn status(site: Site, note: Note) -> Text {
   if note.is_settled() { return "{name(site)} is {note.spelled(site.gene)}" }
-  "{name(site)} has a {site.gene.letter(if note.strong > 0 { :strong } else { :weak })}"
+  "{name(site)} has a {known_copy(site, note)}"
+}
+
+fn known_copy(site: Site, note: Note) -> Str {
+  site.gene.letter(if note.strong > 0 { :strong } else { :weak })
 }
 
 fn name(site: Site) -> Text { plant_name(site.spot) }

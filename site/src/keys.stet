@@ -4,7 +4,7 @@ import ./bed { Way }
 import ./genes { Gene }
 import ./notes { Note }
 
-pub type Action = move(Way) | choose(Gene, Note) | rub_out | hint | close_hint | undo | redo
+pub type Action = move(Way) | choose(Gene, Note) | rub_out | hint | close_hint | what_if | undo | redo
 
 // Whether it goes on while its key is held down. A choice mustn't, since a second one rubs it out.
 pub fn Action.repeats(self) -> Bool { self is :move(_) | :undo | :redo }
@@ -29,6 +29,7 @@ pub fn general_commands() -> List<Command<Action>> {
     Command { id: :rub_out, label: "Rub out a plant's notes", keys: "backspace" },
     Command { id: :hint, label: "Ask for a hint", keys: "h" },
     Command { id: :close_hint, label: "Close the hint", keys: "escape" },
+    Command { id: :what_if, label: "Try a “what if?”", keys: "w" },
     Command { id: :undo, label: "Undo", keys: "mod+z" },
     Command { id: :redo, label: "Redo", keys: "mod+shift+z" },
   ]

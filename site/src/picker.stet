@@ -1,15 +1,16 @@
 // The card for the selected plant, where its pairs are chosen.
-import ./bed { Site, Spot }
-import ./board { Board }
+import ./bed { Site }
 import ./genes { Gene }
 import ./keys { choice_keys, choices }
-import ./notes { Note }
 import ./pod { PodIcon }
+import ./session { session }
 import ./wording
 
-pub view Picker(board: Board, spot: Spot, on.choose: (Gene, Note)) {
+pub view Picker(game: session) {
+  live spot = game.selected
+
   <section class="picker" aria-label="The selected plant">
-    <h2>"Plant {wording.plant_name(spot)} " <small>{wording.sighting(board, spot)}</small></h2>
+    <h2>"Plant {wording.plant_name(@spot)} " <small>{wording.sighting(game.board, @spot)}</small></h2>
     for gene in Gene.all {
       <div class="gene" role="group" aria-label={wording.capitalized(gene.name)}>
         <h3>
@@ -20,14 +21,14 @@ pub view Picker(board: Board, spot: Spot, on.choose: (Gene, Note)) {
           </small>
         </h3>
         for i, note in choices key i {
-          site = Site { spot, gene }
+          site = Site { spot: @spot, gene }
           <button
             class="plain choice"
             class.half={not note.is_settled()}
             aria-label={note.spelled(gene)}
-            aria-pressed={board.notes.at(site) == note}
-            disabled={not board.can_write(site, note)}
-            on.click={on.choose((gene, note))}
+            aria-pressed={game.board.notes.at(site) == note}
+            disabled={not game.can_choose(site, note)}
+            on.click={game.choose(gene, note)}
           >
             <PodIcon gene={gene} note={note}/>
             <kbd aria-hidden="true">{choice_keys(gene)[i]}</kbd>

@@ -4,7 +4,7 @@ import extra/zoomable { Zoom, Zoomable }
 import widgets/shortcuts
 import ./bed { Spot, Way }
 import ./bed_view { BedView, focus_plant, place_of }
-import ./cards { Blooms, CountsThrough, HintCard, Problem, Solved }
+import ./cards { Blooms, CountsThrough, HintCard, Problem, Solved, TrialCard }
 import ./chooser { Onward }
 import ./help { Primer }
 import ./keys
@@ -34,6 +34,7 @@ pub view Play(name: BedName, children: view()) {
       :rub_out => @game.rub_out()
       :hint => @game.ask_for_hint()
       :close_hint => @game.dismiss_hint()
+      :what_if => @game.toggle_what_if()
       :undo => @game.go_back()
       :redo => @game.go_forward()
     }
@@ -45,17 +46,13 @@ pub view Play(name: BedName, children: view()) {
       <Lawn game={@game} zoom={edit @zoom}/>
       <aside>
         <Blooms board={@game.board}/>
-        if @game.board.is_solved() {
+        if @game.is_solved {
           <Solved board={@game.board}><Onward name={name}/></Solved>
         } else {
-          <Picker
-            board={@game.board}
-            spot={@game.selected}
-            on.choose={@game.choose(value.0, value.1)}
-          />
+          <Picker game={@game}/>
         }
         <Tools game={@game}/>
-        if not @game.board.is_solved() { <Advice game={@game}/> }
+        if not @game.is_solved { <Advice game={@game}/> }
       </aside>
     </main>
   </div>
@@ -80,6 +77,7 @@ view Lawn(game: session, edit zoom: Zoom) {
       <div class="ground" role="presentation" on.pointerdown={keep_from_frame(event)}>
         <BedView
           board={game.board}
+          ink={game.ink}
           selected={game.selected}
           hinted={game.hint?.sites() else []}
           on.select={game.select(value)}
@@ -91,8 +89,16 @@ view Lawn(game: session, edit zoom: Zoom) {
 
 view Tools(game: session) {
   <div class="tools">
-    <button id="hint" disabled={game.board.is_solved()} on.click={game.ask_for_hint()}>
+    <button id="hint" disabled={game.is_solved or game.is_in_pencil} on.click={game.ask_for_hint()}>
       <Icon name={icons.lightbulb}/>"Hint"
+    </button>
+    <button
+      id="what-if"
+      aria-pressed={game.is_supposing}
+      disabled={not game.can_try}
+      on.click={game.toggle_what_if()}
+    >
+      <Icon name={icons.pencil}/>"What if?"
     </button>
     <button
       class="ghost icon"
@@ -112,13 +118,24 @@ view Tools(game: session) {
     >
       <Icon name={icons.redo_2}/>
     </button>
-    <button class="ghost" disabled={game.board.written().is_empty()} on.click={game.start_over()}>
+    <button class="ghost" disabled={not game.can_start_over} on.click={game.start_over()}>
       "Start over"
     </button>
   </div>
 }
 
 view Advice(game: session) {
+  if game.trial is some(trial) {
+    <TrialCard
+      trial={trial}
+      on.end={
+        game.end_trial(value)
+        Window.focus("what-if")
+      }
+    />
+  } else if game.is_supposing {
+    <p class="muted" role="status">"Choose the note to suppose, or press “What if?” to cancel."</p>
+  }
   if game.hint is some(hint) {
     <HintCard
       hint={hint}

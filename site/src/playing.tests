@@ -10,6 +10,12 @@ pub fn fill(tab: BrowserTab, name: Str, pairs: Str) {
   for pair in pairs.words() { tab.click(role(:button, pair)) }
 }
 
+// Begins a trial with one note, as in "Pp".
+pub fn suppose(tab: BrowserTab, name: Str, pair: Str) {
+  tab.click("What if?")
+  fill(tab, name, pair)
+}
+
 // The pairs that are drawn under a plant.
 pub fn pairs_of(tab: BrowserTab, name: Str) -> Text { pods_in(tab, plant(name)) }
 

@@ -11,94 +11,177 @@ import ./notes { Note }
 import ./progress
 import ./rules { Finding }
 import ./setter
+import ./trial { Ending, Trial, can_begin, can_suppose }
 
-data SavedBed { written: List<Finding> = [] }
+// `written` is the ink.
+data SavedBed { written: List<Finding> = [], trial: SavedTrial? = none }
 SavedBed is Json
+
+data SavedTrial { supposed: Finding, penciled: List<Finding> = [] }
+SavedTrial is Json
+
+fn SavedBed.of_trial(trial: Trial) -> SavedBed {
+  saved = SavedTrial { supposed: trial.supposed, penciled: trial.penciled() }
+  SavedBed { written: trial.ink.written(), trial: saved }
+}
+
+// A trial that couldn't have begun on this ink is left out.
+fn SavedBed.trial_on(self, ink: Board) -> Trial? {
+  saved = try @trial
+  Trial.begin(ink, saved.supposed)?.after_penciling(saved.penciled)
+}
 
 pub helper session(name: BedName) {
   live puzzle = setter.set(name)
-  var history = undo.History<List<Finding>>.new()
+  var history = undo.History<SavedBed>.new()
 
   // After another tab has written in this bed, an undo here would wipe out its work.
   live saved = storage.slot("bed/{name.slug()}", SavedBed {}, on.outside_change: forget_the_past())
 
-  pub live board = Board(@puzzle, written: @saved.value.written)
+  pub live ink = Board(@puzzle, written: @saved.value.written)
+  pub live trial = @saved.value.trial_on(@ink)
+
+  // The ink and the pencil together. Only the ink can solve a bed.
+  pub live board = @trial?.board else @ink
+  pub live is_solved = @ink.is_solved()
+
+  // What's saved, without anything that had to be refused.
+  live state = if @trial is some(trial) {
+    SavedBed.of_trial(trial)
+  } else {
+    SavedBed { written: @ink.written() }
+  }
+
   pub var selected = Spot { row: 0, place: 0 }
   pub var hint: Hint? = none
+
+  // "What if?" has been pressed, so the next note will be a supposition.
+  pub var is_supposing = false
+  pub live is_in_pencil = @is_supposing or @trial is not none
+
+  pub live can_try = @trial is none and can_begin(@ink)
   pub live can_undo = @history.can_undo()
   pub live can_redo = @history.can_redo()
+  pub live can_start_over = @state != SavedBed {}
 
   // What a hint's claims promise is for the board that it was made from.
   tested claim @hint is none or @hint == hint_for(@board)
+  tested claim @hint is none or not @is_in_pencil
 
   pub fn select(spot: Spot) { @selected = spot }
 
   pub fn move(way: Way) { @selected = @selected.moved(way, @board.rows()) }
 
+  pub fn can_choose(site: Site, note: Note) -> Bool {
+    if @trial is some(trial) { return trial.can_pencil(site, note) }
+    if @is_supposing {
+      can_suppose(@ink, Finding { site, note })
+    } else {
+      @ink.can_write(site, note)
+    }
+  }
+
   // Choosing the note that's already there rubs it out.
   pub fn choose(gene: Gene, note: Note) {
     site = Site { spot: @selected, gene }
     is_there = @board.notes.at(site) == note
-    write([Finding { site, note: if is_there { @puzzle.given.at(site) } else { note } }])
+    if not catch_up_to_write() { return }
+    if not @is_supposing {
+      write([Finding { site, note: if is_there { beneath(site) } else { note } }])
+    } else if Trial.begin(@ink, Finding { site, note }) is some(begun) {
+      change_to(SavedBed.of_trial(begun))
+    }
   }
 
   pub fn rub_out() {
+    if @is_supposing or not catch_up_to_write() { return }
     sites = bed.sites_at([@selected], Gene.all)
-    write(sites.map(site => Finding { site, note: @puzzle.given.at(site) }))
+    write(sites.map(site => Finding { site, note: beneath(site) }))
+  }
+
+  pub fn toggle_what_if() {
+    if not @can_try { return }
+    @is_supposing = not @is_supposing
+    @hint = none
+  }
+
+  // It does nothing if another tab has just changed the trial, since the player hasn't seen that.
+  pub fn end_trial(ending: Ending) {
+    seen = copy @state
+    catch_up()
+    if @state == seen and @trial?.ended(ending) is some(after) {
+      change_to(SavedBed { written: after.written() })
+    }
   }
 
   pub fn start_over() {
     catch_up()
-    change_to([])
+    change_to(SavedBed {})
   }
 
   pub fn go_back() {
     catch_up()
-    var entries = @board.written()
-    if @history.undo(edit entries) { keep(entries) }
+    var step = @state
+    if @history.undo(edit step) { keep(step) }
   }
 
   pub fn go_forward() {
     catch_up()
-    var entries = @board.written()
-    if @history.redo(edit entries) { keep(entries) }
+    var step = @state
+    if @history.redo(edit step) { keep(step) }
   }
 
-  pub fn ask_for_hint() { @hint = hint_for(@board) }
+  pub fn ask_for_hint() {
+    if not @is_in_pencil { @hint = hint_for(@ink) }
+  }
 
   pub fn dismiss_hint() { @hint = none }
 
   pub fn follow_hint() {
     catch_up()
-    if @hint is some(hint) { write(hint.remedy(@board)) }
+    if @hint is some(hint) { write(hint.remedy(@ink)) }
   }
+
+  // What rubbing out goes back to.
+  fn beneath(site: Site) -> Note { @trial?.beneath(site) else @puzzle.given.at(site) }
 
   // A solved bed takes no more notes, so that a stray key can't spoil it.
   fn write(take entries: List<Finding>) {
-    catch_up()
-    if @board.is_solved() { return }
-    change_to(@board.after_writing(entries).written())
+    if @trial is some(trial) {
+      change_to(SavedBed.of_trial(trial.after_penciling(entries)))
+    } else if not @is_solved {
+      change_to(SavedBed { written: @ink.after_writing(entries).written() })
+    }
   }
 
-  fn change_to(take entries: List<Finding>) {
-    if entries == @board.written() { return }
-    @history.record(@board.written())
-    keep(entries)
+  fn change_to(take state: SavedBed) {
+    if state == @state { return }
+    @history.record(@state)
+    keep(state)
   }
 
   // A hint is about the notes as they were, so any change ends it.
-  fn keep(take entries: List<Finding>) {
-    @saved.set(SavedBed { written: entries })
+  fn keep(take state: SavedBed) {
+    @saved.set(state)
     @hint = none
-    if @board.is_solved() { progress.record_solved(name) }
+    @is_supposing = false
+    if @is_solved { progress.record_solved(name) }
   }
 
   // A save replaces all of a bed's notes, so each change first reads any that another tab has saved
   // and the browser hasn't yet told of. Those end the history and the hint, as usual.
   fn catch_up() { @saved.read_again() }
 
+  // Returns false if a note that was meant for pencil would now go in ink.
+  fn catch_up_to_write() -> Bool {
+    was_in_pencil = @is_in_pencil
+    catch_up()
+    @is_in_pencil or not was_in_pencil
+  }
+
   fn forget_the_past() {
     @history.clear()
     @hint = none
+    if not @can_try { @is_supposing = false }
   }
 }

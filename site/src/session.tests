@@ -1,5 +1,5 @@
 import test_tabs { BrowserTab, open_tab }
-import ./playing { fill, pairs_of }
+import ./playing { fill, pairs_of, suppose }
 
 with test_tabs
 
@@ -8,7 +8,8 @@ with test_tabs
 fn write_unheard(tab: BrowserTab) {
   c1 = `{"site":{"spot":{"row":2,"place":0},"gene":"color"},"note":"one_of_each"}`
   saved = tab.stored(:local, "bed/cottage-1") else panic("nothing is saved")
-  tab.store(:local, "bed/cottage-1", saved.replace("[", "[{c1},"), is_heard: false)
+  ink = `"written":[`
+  tab.store(:local, "bed/cottage-1", saved.replace(ink, "{ink}{c1},"), is_heard: false)
 }
 
 test "a new note keeps one from another tab that this tab hadn't heard of" {
@@ -79,4 +80,58 @@ test "while the browser can't save, each change still builds on the one before" 
   make(tab, :redo)
   tab.reload()
   expect pairs_of(tab, "A2") == "PP ??" and pairs_of(tab, "C1") == "Pp Tt"
+}
+
+test "a supposition or pencil keeps the ink that another tab has just saved" {
+  tab = open_tab("/")
+  fill(tab, "A2", "PP")
+  tab.click("What if?")
+  if each(false, true) { fill(tab, "A3", "Tt") }
+  write_unheard(tab)
+  fill(tab, "A2", "tt")
+  expect pairs_of(tab, "A2") == "PP tt"
+  tab.click("Drop it")
+  expect pairs_of(tab, "A2") == "PP ??" and pairs_of(tab, "C1") == "Pp ??"
+}
+
+test "what was meant for pencil never goes in ink, if another tab has just ended the trial" {
+  tab = open_tab("/")
+  fill(tab, "A2", "PP")
+  dropped = tab.stored(:local, "bed/cottage-1") else panic("nothing is saved")
+  suppose(tab, "A2", "?t")
+  tab.store(:local, "bed/cottage-1", dropped, is_heard: false)
+  make(tab, each(Change.choose, Change.rub_out))
+  expect pairs_of(tab, "A2") == "PP ??" and not tab.is_visible("Drop it")
+}
+
+test "nor does a supposition, if another tab has just broken a rule" {
+  tab = open_tab("/")
+  fill(tab, "A2", "TT")
+  broken = tab.stored(:local, "bed/cottage-1") else panic("nothing is saved")
+  make(tab, :undo)
+  tab.click("What if?")
+  tab.store(:local, "bed/cottage-1", broken, is_heard: false)
+  tab.press("1")
+  expect pairs_of(tab, "A2") == "?? TT" and tab.is_disabled("What if?")
+}
+
+test "an ending does nothing if another tab has just changed the trial" {
+  tab = open_tab("/")
+  suppose(tab, "A2", "PP tt")
+  longer = tab.stored(:local, "bed/cottage-1") else panic("nothing is saved")
+  make(tab, :undo)
+  tab.store(:local, "bed/cottage-1", longer, is_heard: false)
+  tab.click(each("Drop it", "Keep it"))
+  expect pairs_of(tab, "A2") == "PP tt" and tab.is_visible("Drop it")
+}
+
+test "two tabs take turns in one trial, which ends the other's wait to begin its own" {
+  (first, second) = (open_tab("/"), open_tab("/"))
+  second.click("What if?")
+  suppose(first, "A2", "PP")
+  fill(second, "A2", "tt")
+  expect pairs_of(first, "A2") == "PP tt" and first.is_disabled("Undo")
+  first.click("Drop it")
+  fill(second, "C1", "Pp")
+  expect pairs_of(second, "A2") == "?? ??" and not second.is_visible("Drop it")
 }

@@ -1,0 +1,138 @@
+// Trials on the page. The numbered cases are those of the ticket that asked for them.
+import test_tabs { BrowserTab, css, open_tab, role }
+import ./playing { fill, pairs_of, plant, pods_in, suppose, text_of }
+
+with test_tabs
+
+const window = "/?bed=window-1"
+
+fn heading(tab: BrowserTab) -> Text { text_of(tab, ".trial h3") }
+
+fn enabled_choices(tab: BrowserTab) -> Text { pods_in(tab, ".choice:not([disabled])") }
+
+test "W makes the next note a supposition, and a second press cancels" {
+  tab = open_tab(window)
+  fill(tab, "A2", "")
+  for key in ["w", "w", "4"] { tab.press(key) }
+  expect heading(tab) == "" and pairs_of(tab, "A2") == "P? ??"
+
+  for key in ["w", "0"] { tab.press(key) }
+  expect heading(tab) == "What if A2 had a t?" and tab.is_disabled("What if?")
+  for key in ["w", "2"] { tab.press(key) }
+  expect heading(tab) == "What if A2 had a t?" and pairs_of(tab, "A2") == "Pp ?t"
+  tab.click("Drop it")
+  expect heading(tab) == "" and pairs_of(tab, "A2") == "P? ??"
+}
+
+test "while it waits for a supposition, no key changes the ink or brings a hint" {
+  tab = open_tab(window)
+  fill(tab, "A2", "P?")
+  tab.press("h")
+  tab.click("What if?")
+  expect enabled_choices(tab) == "PP Pp TT Tt tt T? ?t"
+  for key in ["3", "4", "5", "backspace", "h"] { tab.press(key) }
+  expect pairs_of(tab, "A2") == "P? ??" and heading(tab) == "" and tab.count(css(".hint")) == 0
+  expect tab.attribute(css("#what-if"), "aria-pressed") == "true"
+
+  tab.click("Undo")
+  expect pairs_of(tab, "A2") == "?? ??"
+    and tab.attribute(css("#what-if"), "aria-pressed") == "false"
+}
+
+test "case 6: pencil only adds, and Start over clears ink and trial in one step" {
+  tab = open_tab(window)
+  fill(tab, "A2", "P?")
+  suppose(tab, "A3", "Pp")
+  fill(tab, "A2", "Pp")
+  expect enabled_choices(tab) == "PP Pp P? TT Tt tt T? ?t"
+  for key in ["3", "5", "h"] { tab.press(key) }
+  expect pairs_of(tab, "A2") == "Pp ??" and tab.count(css(".hint")) == 0 and tab.is_disabled("Hint")
+
+  tab.press("backspace")
+  fill(tab, "A3", "")
+  tab.press("backspace")
+  expect pairs_of(tab, "A2") == "P? ??" and pairs_of(tab, "A3") == "Pp T?"
+
+  tab.click("Start over")
+  expect heading(tab) == "" and pairs_of(tab, "A2") == "?? ??" and pairs_of(tab, "A3") == "P? T?"
+  tab.click("Undo")
+  expect heading(tab) == "What if A3 were Pp?" and pairs_of(tab, "A2") == "P? ??"
+}
+
+test "case 7: a bed that's full of pencil isn't solved until that's kept, in every tab" {
+  tab = open_tab(window)
+  suppose(tab, "A1", "TT")
+  for (name, pairs) in [
+    ("A2", "Pp tt"), ("A3", "Pp Tt"), ("B1", "Pp Tt"), ("B2", "PP"), ("C1", "PP Tt"),
+  ] {
+    fill(tab, name, pairs)
+  }
+
+  tab.reload()
+  both = [tab, open_tab(window)]
+  for one in both {
+    expect text_of(one, ".blooms") == "6 of 6 in bloom" and heading(one) == "What if A1 were TT?"
+    expect pods_in(one, ".bed") == "pp TT Pp tt Pp Tt Pp Tt PP tt PP Tt"
+    expect one.count(css(".solved, .bees")) == 0 and text_of(one, ".current") == "Window box 1"
+  }
+
+  tab.click("Keep it")
+  for one in both {
+    expect one.is_visible("The whole bed is in bloom") and one.count(css(".bees")) == 1
+    expect text_of(one, ".current").ends_with("solved")
+    expect heading(one) == "" and one.is_disabled("What if?")
+  }
+}
+
+test "case 8: no trial is offered while the ink breaks a rule" {
+  tab = open_tab(window)
+  fill(tab, "A2", "TT")
+  expect tab.attribute(css(plant("B2")), "data-growth") == "wilted" and tab.is_disabled("What if?")
+  tab.press("w")
+  expect tab.attribute(css("#what-if"), "aria-pressed") == "false"
+  tab.click("Undo")
+  expect not tab.is_disabled("What if?")
+}
+
+test "the supposition, each change of pencil and each ending is one step of Undo and Redo" {
+  tab = open_tab(window)
+  var screens: List<Text> = [pods_in(tab, ".bed") + heading(tab)]
+  suppose(tab, "A2", "P?")
+  screens.push(pods_in(tab, ".bed") + heading(tab))
+  for button in ["Pp", "Pp", "tt", each("Drop it", "Keep it")] {
+    tab.click(role(:button, button))
+    screens.push(pods_in(tab, ".bed") + heading(tab))
+  }
+
+  for screen in reverse screens[..screens.size - 1] {
+    tab.click("Undo")
+    expect pods_in(tab, ".bed") + heading(tab) == screen
+  }
+
+  expect tab.is_disabled("Undo")
+  for screen in screens[1..] {
+    tab.click("Redo")
+    expect pods_in(tab, ".bed") + heading(tab) == screen
+  }
+}
+
+test "a trial stays with its own bed, and can be started over with no ink" {
+  tab = open_tab(window)
+  suppose(tab, "A2", "P?")
+  tab.click("Next bed")
+  expect heading(tab) == "" and tab.is_disabled("Start over")
+  tab.back()
+  expect heading(tab) == "What if A2 had a P?" and not tab.is_disabled("Start over")
+}
+
+test "an old save opens as ink, and a saved trial that goes against the ink is left out" {
+  tab = open_tab(window)
+  a2 = `"site":{"spot":{"row":0,"place":1},"gene":"color"}`
+  ink = "\"written\":[\{{a2},\"note\":\"one_strong\"}]"
+  trial = "\"trial\":\{\"supposed\":\{{a2},\"note\":\"both_weak\"}}"
+  tab.store(:local, "bed/window-1", each("\{{ink}}", "\{{ink},{trial}}"))
+  expect pairs_of(tab, "A2") == "P? ??" and heading(tab) == ""
+  suppose(tab, "A2", "PP")
+  tab.click("Drop it")
+  expect pairs_of(tab, "A2") == "P? ??"
+}
