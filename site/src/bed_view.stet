@@ -38,6 +38,7 @@ pub view BedView(board: Board, ink: Board, selected: Spot, hinted: [Site], on.se
     for spot in bed.spots(@rows) key spot {
       <Planting
         board={board}
+        ink={ink}
         spot={spot}
         is_selected={spot == selected}
         on.select={on.select(spot)}
@@ -66,7 +67,7 @@ pub fn place_of(spot: Spot) -> Point {
   }
 }
 
-view Planting(board: Board, spot: Spot, is_selected: Bool, on.select) {
+view Planting(board: Board, ink: Board, spot: Spot, is_selected: Bool, on.select) {
   live root = layout.root(spot)
   live color = board.notes.at(Site { spot, gene: :color })
   live height = board.notes.at(Site { spot, gene: :height })
@@ -78,7 +79,7 @@ view Planting(board: Board, spot: Spot, is_selected: Bool, on.select) {
     role="button"
     tabindex={if is_selected { 0 } else { -1 }}
     aria-pressed={is_selected}
-    aria-label={wording.plant_label(board, spot)}
+    aria-label={wording.plant_label(board, ink, spot)}
     on.click={on.select()}
     on.keydown.enter={on.select()}
     transform="translate({@root.x} {@root.y})"
@@ -95,8 +96,9 @@ view Planting(board: Board, spot: Spot, is_selected: Bool, on.select) {
     <rect class="tray" x="-57" y="5" width="114" height="30" rx="15"/>
     for gene in Gene.all {
       at = layout.pod_offset(gene)
+      site = Site { spot, gene }
       <g transform="translate({at.x} {at.y})">
-        <Pod gene={gene} note={board.notes.at(Site { spot, gene })}/>
+        <Pod gene={gene} note={board.notes.at(site)} ink={ink.notes.at(site)}/>
       </g>
     }
   </g>

@@ -21,7 +21,7 @@
 .problem { border-color: #c0341d; background: light-dark(#ffe9e2, #44211a); }
 .solved { border-color: #6c9450; background: light-dark(#e9f3d4, #27391e); }
 .hint { border-color: #2a8fb8; background: light-dark(#e4f4fa, #17323d); }
-.trial { border-style: dashed; border-color: var(--muted-foreground); background: var(--well); }
+.trial { border-style: dashed; border-color: var(--muted-foreground); background: var(--card); }
 .trial h3 { font-size: 1.1rem; }
 .words { display: grid; gap: 0.4rem; }
 .notice p { margin: 0; }

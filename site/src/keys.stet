@@ -4,7 +4,15 @@ import ./bed { Way }
 import ./genes { Gene }
 import ./notes { Note }
 
-pub type Action = move(Way) | choose(Gene, Note) | rub_out | hint | close_hint | what_if | undo | redo
+pub type Action =
+  | move(Way)
+  | choose(Gene, Note)
+  | rub_out
+  | hint
+  | close_hint
+  | what_if
+  | undo
+  | redo
 
 // Whether it goes on while its key is held down. A choice mustn't, since a second one rubs it out.
 pub fn Action.repeats(self) -> Bool { self is :move(_) | :undo | :redo }

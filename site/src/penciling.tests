@@ -136,3 +136,21 @@ test "an old save opens as ink, and a saved trial that goes against the ink is l
   tab.click("Drop it")
   expect pairs_of(tab, "A2") == "P? ??"
 }
+
+test "each penciled copy is square, and no other, and a screen reader is told of it" {
+  tab = open_tab(window)
+  fill(tab, "A2", "?p")
+  suppose(tab, "A3", "Pp")
+  fill(tab, "A2", "Pp tt")
+  expect tab.texts(css(".bed .pea:has(rect)")) == ["P", "t", "t", "p"]
+  expect pods_in(tab, ".bed") == "pp T? Pp tt Pp T? P? T? P? tt P? T?"
+  expect tab.count(css(".bed .penciled")) == 3 and tab.count(css(".bed .pencil circle")) == 0
+  expect tab.attribute(css(plant("A3")), "aria-label")
+    == "A3, seen tall and purple, Pp (in pencil, over P? in ink) T?, growing"
+  expect tab.count(role(:group, "Color, in pencil")) == 1
+  expect tab.texts(css(".choice[aria-pressed=true] .pencil")) == ["P", "t", "t"]
+
+  tab.click("Keep it")
+  expect tab.count(css(".pea rect, .penciled")) == 0 and tab.count(role(:group, "Color")) == 1
+  expect tab.attribute(css(plant("A3")), "aria-label") == "A3, seen tall and purple, Pp T?, growing"
+}

@@ -8,11 +8,14 @@ import ./wording
 
 pub view Picker(game: session) {
   live spot = game.selected
+  live pen = if game.is_in_pencil { ", in pencil" } else { "" }
 
   <section class="picker" aria-label="The selected plant">
-    <h2>"Plant {wording.plant_name(@spot)} " <small>{wording.sighting(game.board, @spot)}</small></h2>
+    <h2>
+      "Plant {wording.plant_name(@spot)} " <small>{wording.sighting(game.board, @spot)}</small>
+    </h2>
     for gene in Gene.all {
-      <div class="gene" role="group" aria-label={wording.capitalized(gene.name)}>
+      <div class="gene" role="group" aria-label="{wording.capitalized(gene.name)}{@pen}">
         <h3>
           {wording.capitalized(gene.name)}
           <small>
@@ -22,6 +25,8 @@ pub view Picker(game: session) {
         </h3>
         for i, note in choices key i {
           site = Site { spot: @spot, gene }
+          inked = game.ink.notes.at(site)
+          is_pencil = game.is_in_pencil and note.includes(inked)
           <button
             class="plain choice"
             class.half={not note.is_settled()}
@@ -30,7 +35,7 @@ pub view Picker(game: session) {
             disabled={not game.can_choose(site, note)}
             on.click={game.choose(gene, note)}
           >
-            <PodIcon gene={gene} note={note}/>
+            <PodIcon gene={gene} note={note} ink={if is_pencil { inked } else { note }}/>
             <kbd aria-hidden="true">{choice_keys(gene)[i]}</kbd>
           </button>
         }

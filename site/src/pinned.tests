@@ -167,7 +167,7 @@ test "the page shows the puzzle that's pinned" with test_tabs {
     tab = open_tab("/?bed={name.slug()}")
     for spot in bed.spots(level.rows) {
       label = tab.attribute(css(plant(name_of(spot))), "aria-label")
-      expect label == wording.plant_label(board, spot)
+      expect label == wording.plant_label(board, board, spot)
     }
 
     counts = board.puzzle.clues.counts

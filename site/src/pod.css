@@ -11,10 +11,20 @@
 .pea[data-copy="weak"] circle { fill: var(--pale); }
 .pea[data-copy="weak"] text { fill: var(--dark); font-style: italic; }
 
+/* The slant still shows when the bed is too small to tell a square from a circle. */
+.penciled { --slip: #fffdf6; --graphite: #4a4d52; rotate: -9deg; }
+.pod-icon .penciled { rotate: none; }
+.penciled .shell { fill: var(--slip); stroke: var(--graphite); stroke-width: 1; }
+.penciled .pea { --rim: var(--dark); }
+.pencil rect { fill: var(--slip); stroke: var(--graphite); stroke-width: 1.2; }
+.pencil[data-copy="strong"] rect { fill: var(--graphite); }
+.pencil[data-copy="weak"] text { fill: var(--graphite); }
+
 .pod-icon {
   display: inline-block;
   width: 100%;
   max-width: 3.5rem;
   height: auto;
   vertical-align: middle;
+  overflow: visible;
 }

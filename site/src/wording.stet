@@ -34,9 +34,14 @@ pub fn sighting(board: Board, spot: Spot) -> Text {
 }
 
 // All that the drawing says about a plant, for someone who can't see it.
-pub fn plant_label(board: Board, spot: Spot) -> Text {
-  pairs = Gene.all.map(gene => board.notes.at(Site { spot, gene }).spelled(gene)).join(" ")
-  "{plant_name(spot)}, {sighting(board, spot)}, {pairs}, {board.growth(spot).name}"
+pub fn plant_label(board: Board, ink: Board, spot: Spot) -> Text {
+  pairs = Gene.all.map(gene => {
+    (note, inked) = (board.notes.at(Site { spot, gene }), ink.notes.at(Site { spot, gene }))
+    pencil = if note == inked { "" } else { " (in pencil, over {inked.spelled(gene)} in ink)" }
+    note.spelled(gene) + pencil
+  })
+
+  "{plant_name(spot)}, {sighting(board, spot)}, {pairs.join(" ")}, {board.growth(spot).name}"
 }
 
 pub fn capitalized(text: Str) -> Text {
