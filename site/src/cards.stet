@@ -68,7 +68,11 @@ pub view TrialCard(trial: Trial, on.end: Ending) {
     <div class="row">
       <button on.click={on.end(:drop)}>"Drop it"</button>
       <button on.click={on.end(:keep)}>"Keep it"</button>
+      if trial.ended(:rule_out) is not none {
+        <button class="primary" on.click={on.end(:rule_out)}>"Rule it out"</button>
+      }
     </div>
+    <p class="verdict" role="status">{explain.verdict(trial)}</p>
   </section>
 }
 

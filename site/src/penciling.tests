@@ -6,6 +6,8 @@ with test_tabs
 
 const window = "/?bed=window-1"
 
+fn penciled(tab: BrowserTab) -> Text { pods_in(tab, ".bed", pod: ".penciled") }
+
 fn heading(tab: BrowserTab) -> Text { text_of(tab, ".trial h3") }
 
 fn enabled_choices(tab: BrowserTab) -> Text { pods_in(tab, ".choice:not([disabled])") }
@@ -52,11 +54,13 @@ test "case 6: pencil only adds, and Start over clears ink and trial in one step"
   fill(tab, "A3", "")
   tab.press("backspace")
   expect pairs_of(tab, "A2") == "P? ??" and pairs_of(tab, "A3") == "Pp T?"
+  expect penciled(tab) == "Pp"
 
   tab.click("Start over")
   expect heading(tab) == "" and pairs_of(tab, "A2") == "?? ??" and pairs_of(tab, "A3") == "P? T?"
   tab.click("Undo")
   expect heading(tab) == "What if A3 were Pp?" and pairs_of(tab, "A2") == "P? ??"
+  expect penciled(tab) == "Pp"
 }
 
 test "case 7: a bed that's full of pencil isn't solved until that's kept, in every tab" {
@@ -144,7 +148,7 @@ test "each penciled copy is square, and no other, and a screen reader is told of
   fill(tab, "A2", "Pp tt")
   expect tab.texts(css(".bed .pea:has(rect)")) == ["P", "t", "t", "p"]
   expect pods_in(tab, ".bed") == "pp T? Pp tt Pp T? P? T? P? tt P? T?"
-  expect tab.count(css(".bed .penciled")) == 3 and tab.count(css(".bed .pencil circle")) == 0
+  expect penciled(tab) == "Pp tt Pp" and tab.count(css(".bed .pencil circle")) == 0
   expect tab.attribute(css(plant("A3")), "aria-label")
     == "A3, seen tall and purple, Pp (in pencil, over P? in ink) T?, growing"
   expect tab.count(role(:group, "Color, in pencil")) == 1

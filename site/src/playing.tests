@@ -16,11 +16,24 @@ pub fn suppose(tab: BrowserTab, name: Str, pair: Str) {
   fill(tab, name, pair)
 }
 
+pub fn follow_hints(tab: BrowserTab, hints: Int) {
+  for _ in 0..hints {
+    for button in ["Hint", "Tell me more", "Write it in"] { tab.click(button) }
+  }
+}
+
+// The words of the one line that has a red tag, or none if no line has.
+pub fn red_line(tab: BrowserTab) -> Text? {
+  red = ".line:has([data-standing=broken])"
+  if tab.count(css(red)) == 0 { return none }
+  tab.attribute(css(red), "aria-label")
+}
+
 // The pairs that are drawn under a plant.
 pub fn pairs_of(tab: BrowserTab, name: Str) -> Text { pods_in(tab, plant(name)) }
 
-pub fn pods_in(tab: BrowserTab, selector: Str) -> Text {
-  tab.texts(css("{selector} .pod")).map(pod => pod.replace(" ", "")).join(" ")
+pub fn pods_in(tab: BrowserTab, selector: Str, pod: Str = ".pod") -> Text {
+  tab.texts(css("{selector} {pod}")).map(text => text.replace(" ", "")).join(" ")
 }
 
 pub fn text_of(tab: BrowserTab, selector: Str) -> Text { tab.texts(css(selector)).join(" | ") }
