@@ -36,7 +36,7 @@ pub view Problem(board: Board) {
 }
 
 // A hint first says where to look, and gives the reasoning only when it's asked to.
-pub view HintCard(hint: Hint, board: Board, on.follow, on.dismiss) {
+pub view HintCard(hint: Hint, board: Board, on.follow, on.show, on.dismiss) {
   var is_explained = false
 
   <section class="notice hint" aria-label="Hint">
@@ -54,6 +54,7 @@ pub view HintCard(hint: Hint, board: Board, on.follow, on.dismiss) {
         <button autofocus on.click={on.follow()}>"Rub it out"</button>
       } else if @is_explained {
         <button autofocus on.click={on.follow()}>"Write it in"</button>
+        if hint is :deduction(:what_if(_, _, _)) { <button on.click={on.show()}>"Show me"</button> }
       } else {
         <button autofocus on.click={@is_explained = true}>"Tell me more"</button>
       }
@@ -62,14 +63,19 @@ pub view HintCard(hint: Hint, board: Board, on.follow, on.dismiss) {
   </section>
 }
 
-pub view TrialCard(trial: Trial, on.end: Ending) {
-  <section class="notice trial" aria-label="Trial in pencil">
+pub view TrialCard(trial: Trial, hint_words: [Text], on.end: Ending) {
+  <section id="trial" class="notice trial" aria-label="Trial in pencil">
     <h3 aria-live="polite">{explain.what_if(trial.supposed)}</h3>
+    if not hint_words.is_empty() {
+      <div class="words">
+        for i, paragraph in hint_words key i { <p>{paragraph}</p> }
+      </div>
+    }
     <div class="row">
       <button on.click={on.end(:drop)}>"Drop it"</button>
       <button on.click={on.end(:keep)}>"Keep it"</button>
       if trial.ended(:rule_out) is not none {
-        <button class="primary" on.click={on.end(:rule_out)}>"Rule it out"</button>
+        <button id="rule-out" class="primary" on.click={on.end(:rule_out)}>"Rule it out"</button>
       }
     </div>
     <p class="verdict" role="status">{explain.verdict(trial)}</p>

@@ -1,6 +1,6 @@
 import test_tabs { css, open_tab, wait }
 import ./keys
-import ./playing { fill, pairs_of, text_of }
+import ./playing { explain_what_if, fill, pairs_of, pods_in, red_line, text_of }
 
 with test_tabs
 
@@ -12,7 +12,7 @@ test "a hint says where to look, then why, and then writes it in" {
 
   tab.click("Tell me more")
   expect text_of(tab, ".hint p") == "B1 is tt, and took a t from each parent. | So A2 has a t."
-  expect pairs_of(tab, "A2") == "?? ??"
+  expect pairs_of(tab, "A2") == "?? ??" and not tab.is_visible("Show me")
 
   tab.click("Write it in")
   expect pairs_of(tab, "A2") == "?? ?t" and tab.count(css(".hint, .hinted")) == 0
@@ -81,4 +81,49 @@ test "a what-if is explained step by step, and the hints go on to the end of the
     ],
   ]
   expect text_of(tab, ".blooms") == "21 of 21 in bloom"
+}
+
+test "case 2: Show me pencils a what-if, and ruling it out writes what Write it in would have" {
+  set_time_limit(120s)
+  tab = open_tab("/?bed=cloister-203")
+  explain_what_if(tab)
+  tab.click("Write it in")
+  written_in = pods_in(tab, ".bed")
+  tab.click("Undo")
+  tab.click("Hint")
+  expect not tab.is_visible("Show me")
+  tab.click("Tell me more")
+  words = text_of(tab, ".hint p")
+
+  tab.click("Show me")
+  expect ["A3", "B2", "B3"].map(name => Text(pairs_of(tab, name)[3..])) == ["tt", "Tt", "Tt"]
+  expect pods_in(tab, ".bed", pod: ".penciled") == "tt Tt Tt"
+  expect red_line(tab)?.starts_with("Row B") == true
+  expect text_of(tab, ".words p") == words and words.starts_with("Suppose A3 is tt.")
+  expect tab.is_focused("Rule it out")
+
+  tab.click("Rule it out")
+  expect pods_in(tab, ".bed") == written_in and pairs_of(tab, "A3").ends_with("Tt")
+  expect tab.count(css(".words, .penciled")) == 0
+
+  tab.click("Undo")
+  expect text_of(tab, ".words p") == words
+  tab.click("Undo")
+  expect tab.count(css(".words, .penciled")) == 0 and pairs_of(tab, "A3").ends_with("?t")
+}
+
+test "the words of Show me stay until the trial changes" {
+  set_time_limit(120s)
+  tab = open_tab("/?bed=cloister-203")
+  explain_what_if(tab)
+  words = text_of(tab, ".hint p")
+  tab.click("Show me")
+  fill(tab, "A3", "tt")
+  for key in ["backspace", "escape", "h", "w", "6"] { tab.press(key) }
+  tab.reload()
+  expect text_of(tab, ".words p") == words
+
+  fill(tab, "B3", "Tt")
+  expect tab.count(css(".words")) == 0 and not tab.is_visible("Rule it out")
+  expect pods_in(tab, ".bed", pod: ".penciled") == "tt Tt"
 }

@@ -4,6 +4,7 @@ import ./board { Board }
 import ./notes { agrees }
 import ./rules { Finding, are_true }
 import ./solver { Deduction, are_written }
+import ./trial { Trial }
 
 pub type Hint = mistake(Site) | deduction(Deduction)
 
@@ -101,6 +102,25 @@ pub fn Hint.remedy(self, board: Board) -> List<Finding> {
     :mistake(site) => [Finding { site, note: board.puzzle.given.at(site) }]
     :deduction(deduction) => deduction.findings()
   }
+}
+
+// The trial that "Show me" opens, with a what-if's supposition and steps in pencil.
+pub fn Hint.as_trial(self, board: Board) -> Trial? {
+  claim if @suits(board) {
+    (result is not none) == (self is :deduction(:what_if(_, _, _)))
+  }
+
+  claim if result is some(trial) { identical(trial.ink, board) }
+
+  // It can be ruled out, and that writes just what "Write it in" would have.
+  claim if @suits(board) and result is some(trial) {
+    trial.ended(:rule_out) is some(after) and every site: Site {
+      after.notes.at(site) == board.after_writing(@remedy(board)).notes.at(site)
+    }
+  }
+
+  :deduction(:what_if(supposed, refutation, _)) = self else return none
+  Trial.begin(board, supposed)?.after_steps(refutation.steps)
 }
 
 // The pairs to look at.

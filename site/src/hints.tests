@@ -47,6 +47,14 @@ test "hints alone finish any bed, whatever is on it" (level: Level, number: Numb
       }
     }
 
+    // "Show me" pencils what the steps found and no more, and ruling it out follows the hint.
+    if hint is :deduction(:what_if(supposed, refutation, _)) {
+      trial = hint.as_trial(board) else panic("it can't be shown")
+      found = [supposed] + refutation.steps.flat_map(step => step.findings)
+      expect trial.board.notes == solver.with_findings(board.notes, found)
+      expect trial.ended(:rule_out)?.notes == board.after_writing(hint.remedy(board)).notes
+    }
+
     before = copy board.notes
     for finding in hint.remedy(board) { board.write(finding.site, finding.note) }
     expect board.notes != before

@@ -128,6 +128,7 @@ view Advice(game: session) {
   if game.trial is some(trial) {
     <TrialCard
       trial={trial}
+      hint_words={game.hint_words}
       on.end={
         game.end_trial(value)
         Window.focus("what-if")
@@ -143,6 +144,10 @@ view Advice(game: session) {
       on.follow={
         game.follow_hint()
         Window.focus("hint")
+      }
+      on.show={
+        game.show_hint()
+        Window.focus("rule-out")
       }
       on.dismiss={
         game.dismiss_hint()

@@ -22,6 +22,12 @@ pub fn follow_hints(tab: BrowserTab, hints: Int) {
   }
 }
 
+// Opens cloister-203's first what-if as far as its explanation.
+pub fn explain_what_if(tab: BrowserTab) {
+  follow_hints(tab, 25)
+  for button in ["Hint", "Tell me more"] { tab.click(button) }
+}
+
 // The words of the one line that has a red tag, or none if no line has.
 pub fn red_line(tab: BrowserTab) -> Text? {
   red = ".line:has([data-standing=broken])"

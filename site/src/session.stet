@@ -4,6 +4,7 @@ import storage
 import extra/undo
 import ./bed { Site, Spot, Way }
 import ./board { Board }
+import ./explain
 import ./genes { Gene }
 import ./hints { Hint, hint_for }
 import ./levels { BedName }
@@ -17,11 +18,12 @@ import ./trial { Ending, Trial, can_begin, can_suppose }
 data SavedBed { written: List<Finding> = [], trial: SavedTrial? = none }
 SavedBed is Json
 
-data SavedTrial { supposed: Finding, penciled: List<Finding> = [] }
+// `hint_words` are those of the hint that opened the trial, for as long as it's unchanged.
+data SavedTrial { supposed: Finding, penciled: List<Finding> = [], hint_words: List<Text> = [] }
 SavedTrial is Json
 
-fn SavedBed.of_trial(trial: Trial) -> SavedBed {
-  saved = SavedTrial { supposed: trial.supposed, penciled: trial.penciled() }
+fn SavedBed.of_trial(trial: Trial, hint_words: List<Text> = []) -> SavedBed {
+  saved = SavedTrial { supposed: trial.supposed, penciled: trial.penciled(), hint_words }
   SavedBed { written: trial.ink.written(), trial: saved }
 }
 
@@ -40,6 +42,7 @@ pub helper session(name: BedName) {
 
   pub live ink = Board(@puzzle, written: @saved.value.written)
   pub live trial = @saved.value.trial_on(@ink)
+  pub live hint_words = @saved.value.trial?.hint_words else []
 
   // The ink and the pencil together. Only the ink can solve a bed.
   pub live board = @trial?.board else @ink
@@ -47,7 +50,7 @@ pub helper session(name: BedName) {
 
   // What's saved, without anything that had to be refused.
   live state = if @trial is some(trial) {
-    SavedBed.of_trial(trial)
+    SavedBed.of_trial(trial, hint_words: @hint_words)
   } else {
     SavedBed { written: @ink.written() }
   }
@@ -142,13 +145,24 @@ pub helper session(name: BedName) {
     if @hint is some(hint) { write(hint.remedy(@ink)) }
   }
 
+  pub fn show_hint() {
+    catch_up()
+    if @hint is some(hint)
+        and hint is :deduction(deduction)
+        and hint.as_trial(@ink) is some(shown) {
+      words = explain.argument(deduction, @ink.notes, @ink.rows())
+      change_to(SavedBed.of_trial(shown, hint_words: words))
+    }
+  }
+
   // What rubbing out goes back to.
   fn beneath(site: Site) -> Note { @trial?.beneath(site) else @puzzle.given.at(site) }
 
   // A solved bed takes no more notes, so that a stray key can't spoil it.
   fn write(take entries: List<Finding>) {
     if @trial is some(trial) {
-      change_to(SavedBed.of_trial(trial.after_penciling(entries)))
+      after = trial.after_penciling(entries)
+      if after.board.notes != trial.board.notes { change_to(SavedBed.of_trial(after)) }
     } else if not @is_solved {
       change_to(SavedBed { written: @ink.after_writing(entries).written() })
     }

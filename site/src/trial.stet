@@ -4,7 +4,7 @@ import ./board { Board }
 import ./forcing { has_all_forced, with_forced }
 import ./notes { Note, Notes, includes_all }
 import ./rules { Finding }
-import ./solver { are_written, breaks_none, with_findings }
+import ./solver { Step, are_written, breaks_none, with_findings }
 
 // `board` has the ink and the pencil together.
 pub type Trial {
@@ -66,6 +66,14 @@ pub fn Trial.after_penciling(self, entries: [Finding]) -> Trial {
 
   allowed = entries.filter(entry => @can_pencil(entry.site, entry.note))
   Trial { ..self, board: @board.after_writing(allowed) }
+}
+
+// The same trial with a hint's steps in pencil.
+pub fn Trial.after_steps(self, steps: [Step]) -> Trial {
+  claim identical(result.ink, @ink) and result.supposed == @supposed
+
+  step = steps.first() else return self
+  @after_penciling(step.findings).after_steps(steps[1..])
 }
 
 // The pencil that's been added since the supposition.
