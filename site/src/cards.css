@@ -26,9 +26,17 @@
 .words { display: grid; gap: 0.4rem; }
 .notice p { margin: 0; }
 
-/* Where there's little room, a notice goes next to the bed that it's about. */
+/*
+ * Where there's little room, a hint goes next to the bed that it's about. A trial needs the
+ * choices, so it goes just below them.
+ */
 @media (max-width: 56rem) {
-  .hint { order: -1; }
+  .hint { order: -2; }
+  .blooms, .trial { order: -1; }
   .notice { padding: 0.5rem 0.75rem; }
+  .trial { gap: 0.25rem; padding-block: 0.35rem; font-size: 0.9rem; line-height: 1.3; }
+  .trial h3 { font-size: 1rem; }
+  .trial .words { display: block; }
+  .trial .words p { display: inline; margin-inline-end: 0.3em; }
   .blooms { display: flex; align-items: center; gap: 0.75rem; white-space: nowrap; }
 }

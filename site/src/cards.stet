@@ -78,7 +78,10 @@ pub view TrialCard(trial: Trial, hint_words: [Text], on.end: Ending) {
         <button id="rule-out" class="primary" on.click={on.end(:rule_out)}>"Rule it out"</button>
       }
     </div>
-    <p class="verdict" role="status">{explain.verdict(trial)}</p>
+    // A hint's words have the verdict already.
+    if hint_words.is_empty() {
+      <p class="verdict" role="status">{explain.verdict(trial)}</p>
+    }
   </section>
 }
 

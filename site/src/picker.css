@@ -39,7 +39,10 @@ kbd {
 }
 
 @media (max-width: 56rem) {
-  .picker { gap: 0.35rem; }
+  .picker { order: -1; gap: 0.35rem; }
   h2 { font-size: 1.1rem; }
   h3 { font-size: 0.9rem; }
+
+  /* This makes room for the trial's card. */
+  .in-trial h3 { display: none; }
 }

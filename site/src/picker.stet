@@ -10,7 +10,12 @@ pub view Picker(game: session) {
   live spot = game.selected
   live pen = if game.is_in_pencil { ", in pencil" } else { "" }
 
-  <section class="picker" aria-label="The selected plant">
+  <section
+    id="picker"
+    class="picker"
+    class.in-trial={game.trial is not none}
+    aria-label="The selected plant"
+  >
     <h2>
       "Plant {wording.plant_name(@spot)} " <small>{wording.sighting(game.board, @spot)}</small>
     </h2>

@@ -19,8 +19,12 @@ aside {
 .ground { width: 100cqw; height: 100cqh; }
 
 .tools { display: flex; flex-wrap: wrap; gap: 0.25rem; }
-.tools > :not(.icon) { flex: 1 0 auto; padding-inline: 0.5rem; }
-#what-if[aria-pressed="true"] { background: var(--chosen); box-shadow: inset 0 0 0 2px var(--chosen-edge); }
+.tools > :not(.icon) { flex: 1 0 auto; padding-inline: 0.4rem; }
+
+#what-if[aria-pressed="true"] {
+  background: var(--chosen);
+  box-shadow: inset 0 0 0 2px var(--chosen-edge);
+}
 
 .reminder {
   margin-top: auto;

@@ -98,7 +98,7 @@ view Tools(game: session) {
       disabled={not game.can_try}
       on.click={game.toggle_what_if()}
     >
-      <Icon name={icons.pencil}/>"What if?"
+      "What if?"
     </button>
     <button
       class="ghost icon"
@@ -132,6 +132,7 @@ view Advice(game: session) {
       on.end={
         game.end_trial(value)
         Window.focus("what-if")
+        Window.scroll_into_view("picker")
       }
     />
   } else if game.is_supposing {
@@ -147,6 +148,7 @@ view Advice(game: session) {
       }
       on.show={
         game.show_hint()
+        Window.scroll_into_view("trial")
         Window.focus("rule-out")
       }
       on.dismiss={

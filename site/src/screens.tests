@@ -2,7 +2,7 @@
 import test_tabs { BoundingBox, BrowserTab, css, open_blank_tab, open_tab, wait }
 import ./levels { Level }
 import ./plain
-import ./playing { fill, pairs_of, plant, text_of }
+import ./playing { explain_what_if, fill, pairs_of, plant, suppose, text_of }
 
 with test_tabs
 
@@ -28,6 +28,44 @@ test "on a phone, the whole bed and its controls are in sight together" {
 
   tab.click("How to play")
   expect not tab.overflows_horizontally(css("dialog"))
+}
+
+fn are_in_sight(tab: BrowserTab, selector: Str) -> Bool {
+  (boxes, panel) = (tab.bounding_boxes(css(selector)), tab.bounding_box(css("aside")))
+  bottom(panel) <= 780.0 and not boxes.is_empty() and boxes.all(box => is_within(box, panel))
+}
+
+test "on a phone, the choices stay in sight with a trial's card and its endings" {
+  set_time_limit(120s)
+  tab = open_phone("/?bed=window-1")
+  suppose(tab, "B2", "Pp")
+  for (name, pair) in [("A3", "Pp"), ("A2", "PP")] {
+    fill(tab, name, pair)
+    expect are_in_sight(tab, ".choice") and are_in_sight(tab, ".trial h3, .trial button")
+  }
+
+  expect tab.is_visible("Rule it out") and not tab.overflows_horizontally(css("aside"))
+}
+
+test "on a phone, Show me brings its words into sight with the choices" {
+  set_time_limit(5m)
+  tab = open_phone("/?bed=cloister-203")
+  explain_what_if(tab)
+  tab.click("Show me")
+  wait(1s)
+  expect are_in_sight(tab, ".words, #rule-out") and are_in_sight(tab, ".choice")
+  tab.click("Rule it out")
+  wait(1s)
+  expect are_in_sight(tab, ".picker")
+}
+
+test "the keys still work once the What if? button has been disabled under the focus" {
+  set_time_limit(120s)
+  tab = open_tab("/?bed=window-1")
+  fill(tab, "A2", "")
+  tab.click("What if?")
+  for key in ["4", "8"] { tab.press(key) }
+  expect pairs_of(tab, "A2") == "P? tt" and tab.bounding_boxes(css(".bed .penciled")).size == 2
 }
 
 test "a bed that's zoomed in still takes taps and keys, and stays zoomed in" {
