@@ -14,6 +14,8 @@
 .help h2 { margin-bottom: 0.9rem; font-size: 1.6rem; outline: none; }
 .help h3 { margin: 1.4rem 0 0.3rem; font-size: 1.15rem; }
 
+.primer + p { margin-top: 1rem; }
+
 .looks { display: grid; grid-template-columns: repeat(3, 1fr); gap: 0.5rem; }
 
 figure {

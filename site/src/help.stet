@@ -38,6 +38,8 @@ pub view HelpButton() {
       <CrossingBench/>
       <Tags/>
       <Writing/>
+      <Trials/>
+      <KeySheet/>
       <footer>
         <button class="primary" on.click={@is_open = false}>"Back to the garden"</button>
       </footer>
@@ -134,6 +136,35 @@ view Writing() {
     "A plant blooms once both its pairs are filled in, right or wrong, "
     "and wilts if its parents couldn't have borne it. A hint will tell you if you've slipped."
   </p>
+}
+
+view Trials() {
+  <h3>"Try a “what if?” in pencil"</h3>
+  <p>
+    "Press “What if?”, and the next note that you choose is a supposition. "
+    "From then on you write in pencil, which can only add to your ink. "
+    "Pencil in what would follow, and see whether a rule breaks."
+  </p>
+  <ul class="primer">
+    <li>
+      <PodIcon gene={:color} note={:one_of_each} ink={:one_strong}/>
+      "Ink is round, and pencil is square. Here the P is in ink, and the p in pencil."
+    </li>
+  </ul>
+  <p>
+    "“Drop it” removes the pencil, and “Keep it” inks all of it, right or wrong. "
+    "“Rule it out” removes it, and inks what's left if the supposition is false."
+  </p>
+  <p>
+    "You can rule it out once a rule is broken by copies that are forced. A copy is forced if one "
+    "family or one tag leaves no other choice, given your ink, the supposition and the other forced "
+    "copies that you've penciled. No note says “PP or pp”, so Pp or Tt can't be ruled out of a "
+    "wholly open pair."
+  </p>
+  <p>"There are no hints during a trial, but a “what if?” hint can open one with “Show me”."</p>
+}
+
+view KeySheet() {
   <details class="wide-only">
     <summary>"Keys"</summary>
     <p>"1 to 5 choose the color pair, and 6 to 0 the height pair."</p>

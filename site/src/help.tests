@@ -31,3 +31,15 @@ test "the primer stays until a first bed is solved" {
   tab.click("Sow another")
   expect tab.count(css(".primer")) == 0
 }
+
+test "the help explains trials, with a sample of pencil and their key" {
+  tab = open_tab("/")
+  tab.click("How to play")
+  for words in ["Drop it", "Keep it", "Rule it out", "Show me", "forced"] {
+    expect tab.has_text(css(".help"), words)
+  }
+
+  expect tab.texts(css(".help .pencil")) == ["p"]
+  tab.click("Keys")
+  expect tab.has_text(css(".help details"), "what if?")
+}
