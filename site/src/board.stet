@@ -73,6 +73,10 @@ pub fn Board.written(self) -> List<Finding> {
 }
 
 pub fn Board.broken_rules(self) -> List<Rule> {
+  claim every rule: Rule {
+    result.has(rule) == (@puzzle.rules.has(rule) and rule.is_broken(@notes))
+  }
+
   // A player who has made no mistake is never told of one.
   claim if @is_right() { result.is_empty() }
 

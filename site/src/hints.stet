@@ -120,7 +120,7 @@ pub fn Hint.as_trial(self, board: Board) -> Trial? {
   }
 
   :deduction(:what_if(supposed, refutation, _)) = self else return none
-  Trial.begin(board, supposed)?.after_steps(refutation.steps)
+  Trial.showing(board, supposed, refutation)
 }
 
 // The pairs to look at.

@@ -100,6 +100,13 @@ pub fn with_findings(take notes: Notes, findings: [Finding]) -> Notes {
   after
 }
 
+pub fn with_steps(take notes: Notes, steps: [Step]) -> Notes {
+  claim identical(result, after_steps(notes, steps))
+
+  step = steps.first() else return notes
+  with_steps(with_findings(notes, step.findings), steps[1..])
+}
+
 // Returns the notes with all that can be deduced from them.
 pub fn solve(rules: [Rule], sites: [Site], start: Notes, reasoning: Reasoning) -> Notes {
   // No garden is ever ruled out for being unlikely.

@@ -2,9 +2,12 @@
 import ./bed { Site }
 import ./board { Board }
 import ./forcing { has_all_forced, with_forced }
+import ./genes { Pair }
 import ./notes { Note, Notes, includes_all }
 import ./rules { Finding }
-import ./solver { Step, are_written, breaks_none, with_findings }
+import ./solver { Refutation, are_written, breaks_none, leads_to, with_findings, with_steps }
+
+part proofs/trial
 
 // `board` has the ink and the pencil together.
 pub type Trial {
@@ -68,14 +71,6 @@ pub fn Trial.after_penciling(self, entries: [Finding]) -> Trial {
   Trial { ..self, board: @board.after_writing(allowed) }
 }
 
-// The same trial with a hint's steps in pencil.
-pub fn Trial.after_steps(self, steps: [Step]) -> Trial {
-  claim identical(result.ink, @ink) and result.supposed == @supposed
-
-  step = steps.first() else return self
-  @after_penciling(step.findings).after_steps(steps[1..])
-}
-
 // The pencil that's been added since the supposition.
 pub fn Trial.penciled(self) -> List<Finding> {
   // This is what's saved, so it has to bring back all the pencil.
@@ -110,19 +105,71 @@ pub spec fn Trial.is_refuted(self) -> Bool {
 pub fn Trial.verdict(self) -> Verdict {
   claim (result == :refuted) == @is_refuted()
   claim (result == :unbroken) == breaks_none(@ink.puzzle.rules, @board.notes)
-  claim if result is :unforced(site) { @forced().at(site) != @board.notes.at(site) }
+  claim if result is :unforced(site) {
+    @forced().at(site) != @board.notes.at(site)
+      and any rule in @board.broken_rules() { rule.sites().has(site) }
+  }
 
+  proof refuted_when_forced_breaks(self)
   broken = @board.broken_rules().first() else return :unbroken
+  prove @board.broken_rules().has(broken)
   forced = @forced()
   if @ink.puzzle.rules.any(rule => rule.is_broken(forced)) { return :refuted }
   guess = broken.sites().first_where(site => forced.at(site) != @board.notes.at(site))
+  proof if guess is none { rules.reads_its_own_sites(broken, forced, @board.notes) }
+  prove guess is not none
   :unforced(guess else panic("the forced copies break this rule too"))
+}
+
+// The trial that has a hint's supposition and steps in pencil.
+pub fn Trial.showing(ink: Board, supposed: Finding, refutation: Refutation) -> Trial? {
+  claim (result is not none) == (can_begin(ink) and can_suppose(ink, supposed))
+  claim if result is some(trial) { identical(trial.ink, ink) and trial.supposed == supposed }
+
+  spec start = with_findings(ink.notes, [supposed])
+  claim if result is some(trial)
+      and leads_to(refutation.steps, refutation.broken, ink.puzzle.rules, start) {
+    trial.is_refuted() and every site: Site {
+      trial.board.notes.at(site) == with_steps(start, refutation.steps).at(site)
+    }
+  }
+
+  begun = try Trial.begin(ink, supposed)
+  imagined = with_steps(with_findings(ink.notes, [supposed]), refutation.steps)
+  shown = begun.after_penciling(bed.sites(ink.rows())
+    .map(site => Finding { site, note: imagined.at(site) }))
+  proof if leads_to(refutation.steps, refutation.broken, ink.puzzle.rules, start) {
+    forcing.steps_are_forced(
+      refutation.steps,
+      refutation.broken,
+      ink.puzzle.rules,
+      start,
+      ink.rows(),
+    )
+    prove every site: Site { shown.board.notes.at(site) == imagined.at(site) }
+    prove every notes: Notes {
+      if includes_all(notes, start) and has_all_forced(notes, ink.puzzle.rules, shown.board.notes) {
+        not breaks_none(ink.puzzle.rules, notes)
+      }
+    } by {
+      prove includes_all(shown.board.notes, imagined)
+      forcing.stays_broken(ink.puzzle.rules, imagined, notes)
+    }
+  }
+
+  shown
 }
 
 // What's left if the supposition is false. No note says "PP or pp", so then it's none.
 pub fn Trial.opposite(self) -> Finding? {
   claim (result is none)
     == (@ink.notes.at(@supposed.site) == :blank and @supposed.note == :one_of_each)
+  claim if result is some(left) {
+    left.site == @supposed.site and every pair: Pair {
+      left.note.allows(pair)
+        == (@ink.notes.at(left.site).allows(pair) and not @supposed.note.allows(pair))
+    }
+  }
 
   Finding { ..@supposed, note: try @ink.notes.at(@supposed.site).without(@supposed.note) }
 }

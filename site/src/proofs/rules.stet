@@ -76,6 +76,86 @@ spec fn shared_out(sites: [Site], notes: Notes, weak: Int) -> Garden {
   garden
 }
 
+// Only a rule's own pairs can break it.
+pub proof fn reads_its_own_sites(rule: Rule, a: Notes, b: Notes) {
+  require every site in rule.sites() { a.at(site) == b.at(site) }
+  claim rule.is_broken(a) == rule.is_broken(b)
+
+  if rule is :tally(tally) {
+    sum_same(tally.sites, site => a.at(site).weak, site => b.at(site).weak)
+    sum_same(tally.sites, site => 2 - a.at(site).strong, site => 2 - b.at(site).strong)
+  }
+}
+
+// A rule that isn't broken can be kept, and this is a garden that keeps it.
+pub spec fn keeping(rule: Rule, notes: Notes) -> Garden {
+  require not rule.is_broken(notes)
+  claim agrees(notes, result) and obeys(result, rule)
+
+  match rule {
+    :cross(cross) => {
+      (left, right, offspring) =
+        bearing(notes.at(cross.left), notes.at(cross.right), notes.at(cross.offspring))
+      var garden = Chart.filled(offspring)
+      garden.set(cross.left, left)
+      garden.set(cross.right, right)
+      made_to_agree(garden, notes)
+    }
+    :tally(tally) => {
+      before = shared_out(tally.sites, notes, tally.count.weak)
+      after = made_to_agree(before, notes)
+      proof sum_same(tally.sites, site => before.at(site).weak, site => after.at(site).weak)
+      after
+    }
+  }
+}
+
+// Two parents and an offspring of theirs that these notes allow.
+fn bearing(left: Note, right: Note, offspring: Note) -> (Pair, Pair, Pair) {
+  claim if is_bearable(left, right, offspring) {
+    left.allows(result.0)
+      and right.allows(result.1)
+      and offspring.allows(result.2)
+      and can_bear(result.0, result.1, result.2)
+  }
+
+  // A carrier can hand down either copy, so it's the best choice for a parent that's open.
+  (a, b) = (left.pair else Pair.carrier, right.pair else Pair.carrier)
+  child = Pair.all.first_where(pair => offspring.allows(pair) and can_bear(a, b, pair))
+  (a, b, child else Pair.carrier)
+}
+
+// The garden, changed only where the notes don't allow its pair.
+fn made_to_agree(garden: Garden, notes: Notes) -> Garden {
+  claim every site: Site { result.at(site) == nearest(garden.at(site), notes.at(site)) }
+
+  var after = copy garden
+  for row in 0..bed.most_rows {
+    invariant every site: Site {
+      if site.spot.row < row { after.at(site) == nearest(garden.at(site), notes.at(site)) }
+    }
+
+    for place in 0..bed.most_rows {
+      invariant every site: Site {
+        if site.spot.row < row or (site.spot.row == row and site.spot.place < place) {
+          after.at(site) == nearest(garden.at(site), notes.at(site))
+        }
+      }
+
+      spot = bed.Spot { row, place }
+      (color, height) = (Site { spot, gene: :color }, Site { spot, gene: :height })
+      after.set(color, nearest(garden.at(color), notes.at(color)))
+      after.set(height, nearest(garden.at(height), notes.at(height)))
+    }
+  }
+
+  after
+}
+
+fn nearest(pair: Pair, note: Note) -> Pair {
+  if note.allows(pair) { pair } else { note.pair else Pair.carrier }
+}
+
 // The rest of this file shows that knowing more never makes a rule less useful.
 
 // The note on a site after the rule has been used once.

@@ -26,6 +26,12 @@ proof fn rules_out(steps: [Step], broken: Rule, rules: [Rule], notes: Notes, gar
   }
 }
 
+// This is with_steps, in a form that a proof can look inside.
+pub spec fn after_steps(notes: Notes, steps: [Step]) -> Notes {
+  step = steps.first() else return notes
+  after_steps(with_findings(notes, step.findings), steps[1..])
+}
+
 // The rest of this file shows that the solver never gets past notes on which the hints are stuck.
 // So in a bed that it can finish, they can't be stuck anywhere short of the answer.
 
