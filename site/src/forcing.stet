@@ -45,16 +45,7 @@ pub fn with_forced(rules: [Rule], start: Notes, pencil: Notes) -> Notes {
   }
 
   var known = start
-  while next_forced(rules, known, pencil) is some(found) {
-    invariant every other: Notes {
-      if includes_all(other, start) and has_all_forced(other, rules, pencil) {
-        includes_all(other, known)
-      }
-    }
-
-    known.set(found.site, found.note)
-  }
-
+  while next_forced(rules, known, pencil) is some(found) { known.set(found.site, found.note) }
   known
 }
 

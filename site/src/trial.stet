@@ -1,11 +1,13 @@
 // A "what if?" that the player tries out in pencil, on top of their notes in ink.
 import ./bed { Site }
 import ./board { Board }
-import ./forcing { has_all_forced, with_forced }
+import ./forcing { has_all_forced, steps_are_forced, with_forced }
 import ./genes { Pair }
-import ./notes { Note, Notes, includes_all }
+import ./notes { Note, Notes, agrees, includes_all }
 import ./rules { Finding }
-import ./solver { Refutation, are_written, breaks_none, leads_to, with_findings, with_steps }
+import ./solver {
+  Refutation, after_steps, are_written, breaks_none, leads_to, with_findings, with_steps,
+}
 
 part proofs/trial
 
@@ -83,8 +85,14 @@ pub fn Trial.penciled(self) -> List<Finding> {
     .map(site => Finding { site, note: @board.notes.at(site) })
 }
 
+pub spec fn Trial.supposes_truly(self) -> Bool {
+  @supposed.note.allows(@ink.puzzle.solution().at(@supposed.site))
+}
+
 // The ink, the supposition, and the penciled copies that are forced.
 fn Trial.forced(self) -> Notes {
+  claim if @ink.is_right() and @supposes_truly() { agrees(result, @ink.puzzle.solution()) }
+
   with_forced(@ink.puzzle.rules, with_findings(@ink.notes, [@supposed]), @board.notes)
 }
 
@@ -104,6 +112,7 @@ pub spec fn Trial.is_refuted(self) -> Bool {
 
 pub fn Trial.verdict(self) -> Verdict {
   claim (result == :refuted) == @is_refuted()
+  claim if @ink.is_right() and @supposes_truly() { result != :refuted }
   claim (result == :unbroken) == breaks_none(@ink.puzzle.rules, @board.notes)
   claim if result is :unforced(site) {
     @forced().at(site) != @board.notes.at(site)
@@ -136,25 +145,11 @@ pub fn Trial.showing(ink: Board, supposed: Finding, refutation: Refutation) -> T
 
   begun = try Trial.begin(ink, supposed)
   imagined = with_steps(with_findings(ink.notes, [supposed]), refutation.steps)
-  shown = begun.after_penciling(bed.sites(ink.rows())
-    .map(site => Finding { site, note: imagined.at(site) }))
+  entries = bed.sites(ink.rows()).map(site => Finding { site, note: imagined.at(site) })
+  shown = begun.after_penciling(entries)
   proof if leads_to(refutation.steps, refutation.broken, ink.puzzle.rules, start) {
-    forcing.steps_are_forced(
-      refutation.steps,
-      refutation.broken,
-      ink.puzzle.rules,
-      start,
-      ink.rows(),
-    )
-    prove every site: Site { shown.board.notes.at(site) == imagined.at(site) }
-    prove every notes: Notes {
-      if includes_all(notes, start) and has_all_forced(notes, ink.puzzle.rules, shown.board.notes) {
-        not breaks_none(ink.puzzle.rules, notes)
-      }
-    } by {
-      prove includes_all(shown.board.notes, imagined)
-      forcing.stays_broken(ink.puzzle.rules, imagined, notes)
-    }
+    steps_are_forced(refutation.steps, refutation.broken, ink.puzzle.rules, start, ink.rows())
+    shown_is_refuted(shown, refutation)
   }
 
   shown

@@ -25,10 +25,6 @@ proof fn forces_exactly(rule: Rule, known: Notes, site: Site, note: Note) {
 pub proof fn stays_forced(finding: Finding, rule: Rule, less: Notes, more: Notes) {
   require is_forced(finding, rule, less) and includes_all(more, less)
   claim is_forced(finding, rule, more)
-
-  prove every garden: Garden {
-    if agrees(more, garden) { agrees(less, garden) }
-  }
 }
 
 // If nothing that adds to a note is forced, the note already has all that is.
@@ -46,9 +42,7 @@ proof fn nothing_new_is_forced(rules: [Rule], known: Notes, pencil: Notes) {
     }
   } by {
     both = known.at(finding.site).merged(finding.note) else finding.note
-    prove is_forced(Finding { site: finding.site, note: both }, rule, known)
     forces_exactly(rule, known, finding.site, both)
-    prove not is_next(rule, known, pencil, finding.site, both)
   }
 }
 
@@ -98,7 +92,6 @@ pub proof fn steps_are_forced(
       prove every finding in step.findings { notes.at(finding.site).includes(finding.note) } by {
         stays_forced(finding, step.rule, start, notes)
         prove next.at(finding.site) == finding.note
-        prove pencil.at(finding.site).includes(finding.note)
       }
     }
   }

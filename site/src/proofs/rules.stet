@@ -80,11 +80,6 @@ spec fn shared_out(sites: [Site], notes: Notes, weak: Int) -> Garden {
 pub proof fn reads_its_own_sites(rule: Rule, a: Notes, b: Notes) {
   require every site in rule.sites() { a.at(site) == b.at(site) }
   claim rule.is_broken(a) == rule.is_broken(b)
-
-  if rule is :tally(tally) {
-    sum_same(tally.sites, site => a.at(site).weak, site => b.at(site).weak)
-    sum_same(tally.sites, site => 2 - a.at(site).strong, site => 2 - b.at(site).strong)
-  }
 }
 
 // A rule that isn't broken can be kept, and this is a garden that keeps it.
@@ -131,10 +126,6 @@ fn made_to_agree(garden: Garden, notes: Notes) -> Garden {
 
   var after = copy garden
   for row in 0..bed.most_rows {
-    invariant every site: Site {
-      if site.spot.row < row { after.at(site) == nearest(garden.at(site), notes.at(site)) }
-    }
-
     for place in 0..bed.most_rows {
       invariant every site: Site {
         if site.spot.row < row or (site.spot.row == row and site.spot.place < place) {
