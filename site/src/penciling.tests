@@ -1,5 +1,7 @@
 // Trials on the page. The numbered cases are those of the ticket that asked for them.
+import random
 import test_tabs { BrowserTab, css, open_tab, role }
+import ./keys
 import ./playing { fill, pairs_of, plant, pods_in, suppose, text_of }
 
 with test_tabs
@@ -157,4 +159,20 @@ test "each penciled copy is square, and no other, and a screen reader is told of
   tab.click("Keep it")
   expect tab.count(css(".pea rect, .penciled")) == 0 and tab.count(role(:group, "Color")) == 1
   expect tab.attribute(css(plant("A3")), "aria-label") == "A3, seen tall and purple, Pp T?, growing"
+}
+
+test "whatever keys are pressed in a trial, Drop it leaves the bed and its save as they were" {
+  set_time_limit(120s)
+  tab = open_tab(window)
+  fill(tab, "A2", "P? ?t")
+  (screen, saved) = (tab.screen(), tab.stored(:local, "bed/window-1"))
+  commands = keys.commands().filter(command => command.id is not :undo | :redo)
+  var rng = random.new(each(1, 2, 3))
+  suppose(tab, "A2", "tt")
+  for _ in 0..100 { tab.press(commands[rng.below(commands.size)].keys) }
+  expect tab.count(css(".bed .penciled")) > 1
+
+  tab.click("Drop it")
+  fill(tab, "A2", "")
+  expect tab.screen() == screen and tab.stored(:local, "bed/window-1") == saved
 }

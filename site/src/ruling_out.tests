@@ -1,6 +1,12 @@
 // "Rule it out" on the page. The numbered cases are those of the ticket that asked for trials.
 import test_tabs { BrowserTab, css, open_tab }
+import ./bed
+import ./board { Board }
+import ./levels { BedName }
+import ./notes { Note }
 import ./playing { fill, follow_hints, pairs_of, pods_in, red_line, suppose, text_of }
+import ./setter
+import ./wording
 
 with test_tabs
 
@@ -84,4 +90,23 @@ test "the card says so from the start, and still names pencil that isn't forced"
   fill(tab, "A3", "PP")
   expect text_of(tab, ".verdict")
     == "A rule is broken, but the pencil on A3's color isn't forced. {why}"
+}
+
+test "the largest bed can be filled in pencil, and with a wrong pair it isn't ruled out or solved" {
+  set_time_limit(5m)
+  board = Board(setter.set(BedName { level: :abbey, number: 1 }))
+  open = bed.sites(7).filter(site => not board.notes.at(site).is_settled())
+  tab = open_tab("/?bed=abbey-1")
+  tab.click("What if?")
+  for at, site in open {
+    right = Note.of_pair(board.puzzle.peek().at(site))
+    wrong: Note = if right == :both_strong { :one_of_each } else { :both_strong }
+    note = if at == open.size - 1 { wrong } else { right }
+    fill(tab, wording.plant_name(site.spot), note.spelled(site.gene))
+  }
+
+  expect tab.count(css(".bed .penciled")) == open.size and not tab.is_visible("Rule it out")
+  expect text_of(tab, ".verdict").starts_with("A rule is broken, but the pencil on")
+  tab.click("Keep it")
+  expect tab.count(css(".solved, .penciled")) == 0 and tab.is_disabled("What if?")
 }
