@@ -84,6 +84,8 @@ The ticket for trials left these open:
   and "Start over" cancel it, and so does a change in another tab after which it isn't offered.
 - The words of "Show me" are saved with its trial. So they outlast a reload, show in other tabs, and
   come back when Undo or Redo brings back that trial as it was.
+- On a phone, the trial's card goes between the choices and the tools, and the choices lose their
+  captions to make room. Undo is then a short scroll away.
 - If another tab has just changed the bed, and this one hasn't shown that yet, an ending does
   nothing. Nor does a choice that was meant for pencil, if it would now be ink.
 
@@ -121,8 +123,8 @@ The ticket for trials left these open:
 - A tag is broken exactly when no way of filling in its line would give its count. It's met exactly
   when the line is full and does give it.
 - While all your notes are right, each settled plant blooms, none wilts and no tag is broken.
-- A bed counts as solved exactly when every pair is the answer's, and then every plant is in bloom.
-  If it's full but not solved, there's a broken rule to tell you of.
+- The ink solves a bed exactly when every pair is the answer's, and then every plant is in bloom. If
+  it's full but not solved, there's a broken rule to tell you of.
 - What a flower shows can't be changed, and the list of notes that's saved brings back every note.
 
 **Hints** (hints.stet, solver.stet)
@@ -136,10 +138,25 @@ The ticket for trials left these open:
 - "Write it in" writes all that the hint concluded, and nothing else. "Rub it out" takes that one
   pair back to what its flower shows. Each changes something, and neither loses a right note.
 
+**Trials** (trial.stet, forcing.stet, hints.stet)
+
+- If your ink is right, "Rule it out" never writes a wrong note, whatever you've penciled.
+- A trial can begin exactly when the ink is unsolved, breaks no rule, and says less than the
+  supposition. Pencil only adds to those two, and has no note that wasn't asked for.
+- Penciling leaves a trial's ink as it is. "Drop it" gives back that ink, and "Keep it" the ink with
+  all the pencil. The list of pencil that's saved brings all of it back.
+- A trial can be ruled out exactly when its forced copies break a rule and some note says what's
+  left. That note is all that's written. What's forced doesn't depend on any order.
+- If a rule is broken but the supposition isn't refuted, the pair that's picked for the card is in a
+  broken rule, and has pencil that isn't forced.
+- Each "what if?" hint can be shown as a trial. That trial can be ruled out, which writes just what
+  "Write it in" would have.
+
 **The answer stays hidden** (app.stet, package.stet). The compiler checks that nothing on the page
 but a hint reads the answer out of a puzzle, that only the setter and hints run the solver, and that
 only session.stet asks for a hint. That doesn't cover setter.stet and puzzle.stet, which make and
-hold the answer, or stop new code from reasoning from the clues as a player does.
+hold the answer, or stop new code from reasoning from the clues as a player does. A trial does that,
+to judge the pencil that you've written.
 
 The proofs are about the rules as `fits` states them in clues.stet, and about calls that return.
 They stop at the values that the views and the session are given, so none says what's on the screen,
@@ -158,11 +175,16 @@ or that the browser keeps what's saved.
   three pairs, or a line of three.
 - That the words of a hint match its reasoning, that a hint comes only when it's asked for, and that
   the one on show is for the notes as they are now.
+- That "forced" means what the rules above say. A plain model with its own families and lines gives
+  the same verdict on random trials, at each stage of two beds of each level.
+- That the page sends each choice to ink or to pencil as it should, and saves a trial's ink and
+  pencil apart. So the proofs keep a trial from changing its ink, and tests keep the page from it.
+  Also that pencil never solves a bed, that there's no hint during a trial, and the card's words.
 - That the page draws what the rules say. For four beds of each level, with right and wrong notes,
   every pod, bloom and tag is read back and compared with a plain model that never sees the answer.
   Each tag is also tested to point through its own plants, and no others.
-- The rest of what's drawn or clicked: the totals, the keys, undo, saving, two tabs at once,
-  zooming, and the layout on a phone.
+- The rest of what's drawn or clicked: the totals, the look of pencil, the keys, undo, saving, two
+  tabs at once, zooming, and the layout on a phone.
 
 ## The code
 
@@ -170,9 +192,9 @@ It's all in site/src, and each file begins by saying what it's for.
 
 | Part | Files |
 |-|-|
-| The rules, with no state or views | genes, bed, notes, clues, rules, solver, puzzle, setter, levels, board, hints |
+| The rules, with no state or views | genes, bed, notes, clues, rules, solver, puzzle, setter, levels, board, forcing, trial, hints |
 | Words and geometry | wording, explain, layout, keys |
-| Lemmas | proofs/rules, proofs/solver |
+| Lemmas | proofs/rules, proofs/solver, proofs/forcing, proofs/trial |
 | State | session, progress |
 | Views | app, play, bed_view, plant, pod, tag, bees, picker, cards, chooser, help |
 
