@@ -157,9 +157,9 @@ view Trials() {
   </p>
   <p>
     "You can rule it out once a rule is broken by copies that are forced. A copy is forced if one "
-    "family or one tag leaves no other choice, given your ink, the supposition and the other forced "
-    "copies that you've penciled. No note says “PP or pp”, so Pp or Tt can't be ruled out of a "
-    "wholly open pair."
+    "family or one tag leaves no other choice, given your ink, the supposition and the other "
+    "forced copies that you've penciled. No note says “PP or pp”, so Pp or Tt can't be ruled out "
+    "of a wholly open pair."
   </p>
   <p>"There are no hints during a trial, but a “what if?” hint can open one with “Show me”."</p>
 }
