@@ -89,6 +89,31 @@ The ticket for trials left these open:
 - If another tab has just changed the bed, and this one hasn't shown that yet, an ending does
   nothing. Nor does a choice that was meant for pencil, if it would now be ink.
 
+### Fill the rest
+
+A count through the selected plant may have a "Fill the rest" button. These must always hold:
+
+- If your notes are right, "Fill the rest" never writes a wrong one.
+- It changes only open copies that its tag counts, and leaves that tag met.
+
+And this is how it goes:
+
+- **It's offered** when the line has open copies, and either the weak copies found make the count,
+  so that the rest become strong, or it takes every open copy to make it, so that they become weak.
+  Only the genes that the tag counts are read or filled.
+- **It goes by your notes,** right or wrong, and fills that one line. Like a note that you choose,
+  it may break another rule or solve the bed, closes the hint, is saved, and is one step of Undo.
+
+The ticket for it left these open:
+
+- **There's no button during a trial,** or while "What if?" waits for its supposition. It couldn't
+  write in pencil, since only "Show me" pencils anything for you, nor in ink, which a trial leaves
+  as it was.
+- A line whose only open pair is `??`, and needs one more weak copy, has no button. That pair can
+  only be `Pp` or `Tt`, but its copies are neither all strong nor all weak.
+- If another tab has just changed the bed, and this one hasn't shown that yet, a press goes by the
+  new notes. It does nothing if they'd have no button.
+
 ### Limits
 
 - A narrow window has no "Previous bed" or "Next bed", and the chooser leads to a level's first
