@@ -1,9 +1,24 @@
 .counts { display: grid; gap: 0.15rem; margin: 0; padding: 0; list-style: none; }
 .counts:empty { display: none; }
-.counts li { display: flex; align-items: center; gap: 0.5rem; margin: 0; }
+
+/* A row has room for its button, so that the rows below stay put when that comes or goes. */
+.counts li {
+  display: grid;
+  grid-template: "tag line fill" auto "tag found fill" auto / auto minmax(0, 1fr) auto;
+  align-items: center;
+  column-gap: 0.4rem;
+  min-height: 44px;
+  margin: 0;
+  line-height: 1.25;
+}
+
+.counts .tag-icon { grid-area: tag; }
+.counts span { grid-area: line; align-self: end; }
+.counts button { grid-area: fill; min-height: 44px; padding-inline: 0.5rem; }
 
 .counts small {
-  margin-inline-start: auto;
+  grid-area: found;
+  align-self: start;
   color: var(--muted-foreground);
   font-size: 0.9rem;
   white-space: nowrap;

@@ -1,8 +1,9 @@
 // The cards beside the bed that say how the player is getting on.
-import ./bed { Spot }
+import ./bed
 import ./board { Board }
 import ./explain
 import ./hints { Hint }
+import ./session { session }
 import ./tag { TagIcon }
 import ./trial { Ending, Trial }
 import ./wording
@@ -16,14 +17,24 @@ pub view Blooms(board: Board) {
   </label>
 }
 
-// The counts that take in this plant.
-pub view CountsThrough(board: Board, spot: Spot) {
-  <ul class="counts" aria-label="Counts through this plant">
-    for tally in board.tallies() if tally.count.line.passes(spot) key tally.count {
+// The counts that take in the selected plant. The list takes the focus from a button that has gone.
+pub view CountsThrough(game: session) {
+  live board = game.board
+
+  <ul class="counts" aria-label="Counts through this plant" tabindex="-1">
+    for tally in @board.tallies() if tally.count.line.passes(game.selected) key tally.count {
       <li>
-        <TagIcon count={tally.count} standing={board.standing(tally)}/>
-        <span>{wording.capitalized(wording.line_name(tally.count.line, board.rows()))}</span>
-        <small>{explain.progress(tally, board.notes)}</small>
+        <TagIcon count={tally.count} standing={@board.standing(tally)}/>
+        <span>{wording.capitalized(wording.line_name(tally.count.line, @board.rows()))}</span>
+        <small>{explain.progress(tally, @board.notes)}</small>
+        if game.can_fill(tally) {
+          <button
+            aria-label="Fill the rest: {wording.holds(tally.count, @board.rows())}"
+            on.click={game.fill_rest(tally)}
+          >
+            "Fill the rest"
+          </button>
+        }
       </li>
     }
   </ul>

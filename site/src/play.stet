@@ -159,6 +159,6 @@ view Advice(game: session) {
   } else {
     <Problem board={game.board}/>
   }
-  <CountsThrough board={game.board} spot={game.selected}/>
+  <CountsThrough game={game}/>
   if progress.solved.is_empty() { <div class="reminder"><Primer/></div> }
 }

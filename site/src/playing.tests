@@ -16,6 +16,11 @@ pub fn suppose(tab: BrowserTab, name: Str, pair: Str) {
   fill(tab, name, pair)
 }
 
+// Presses "Fill the rest" for the one count whose words have these in them, as in "A3 to C1".
+pub fn fill_rest(tab: BrowserTab, count: Str) {
+  tab.click(css(".counts button[aria-label*='{count}']"))
+}
+
 pub fn follow_hints(tab: BrowserTab, hints: Int) {
   for _ in 0..hints {
     for button in ["Hint", "Tell me more", "Write it in"] { tab.click(button) }

@@ -5,12 +5,13 @@ import extra/undo
 import ./bed { Site, Spot, Way }
 import ./board { Board }
 import ./explain
+import ./filling { filled, rest_of }
 import ./genes { Gene }
 import ./hints { Hint, hint_for }
 import ./levels { BedName }
 import ./notes { Note }
 import ./progress
-import ./rules { Finding }
+import ./rules { Finding, Tally }
 import ./setter
 import ./trial { Ending, Trial, can_begin, can_suppose }
 
@@ -100,6 +101,16 @@ pub helper session(name: BedName) {
     if @is_supposing or not catch_up_to_write() { return }
     sites = bed.sites_at([@selected], Gene.all)
     write(sites.map(site => Finding { site, note: beneath(site) }))
+  }
+
+  // A trial leaves the ink alone, and only "Show me" pencils anything for the player.
+  pub fn can_fill(tally: Tally) -> Bool {
+    not @is_in_pencil and rest_of(tally, @ink.notes) is not none
+  }
+
+  pub fn fill_rest(tally: Tally) {
+    if not catch_up_to_write() or @is_in_pencil { return }
+    if filled(@ink, tally) is some(after) { change_to(SavedBed { written: after.written() }) }
   }
 
   pub fn toggle_what_if() {

@@ -1,5 +1,5 @@
 import test_tabs { BrowserTab, open_tab }
-import ./playing { fill, pairs_of, suppose }
+import ./playing { fill, fill_rest, pairs_of, suppose }
 
 with test_tabs
 
@@ -134,4 +134,20 @@ test "two tabs take turns in one trial, which ends the other's wait to begin its
   first.click("Drop it")
   fill(second, "C1", "Pp")
   expect pairs_of(second, "A2") == "?? ??" and not second.is_visible("Drop it")
+}
+
+test "Fill the rest goes by what another tab has just saved, and leaves its trial alone" {
+  // The other tab's notes, whether it began a trial with them, and what the press then leaves.
+  (notes, is_trial, after) =
+    each(("Pp", false, "Pp tt"), ("Tt", false, "?? Tt"), ("Pp", true, "Pp ??"))
+
+  tab = open_tab("/?bed=window-1")
+  if is_trial { tab.click("What if?") }
+  fill(tab, "A2", notes)
+  theirs = tab.stored(:local, "bed/window-1") else panic("nothing is saved")
+  make(tab, :undo)
+  tab.store(:local, "bed/window-1", theirs, is_heard: false)
+  fill_rest(tab, "A2 to B2")
+  expect pairs_of(tab, "A2") == after and tab.is_visible("Drop it") == is_trial
+  expect (tab.stored(:local, "bed/window-1") == theirs) == (after != "Pp tt")
 }

@@ -1,0 +1,106 @@
+// "Fill the rest" on the page. The numbered cases are those of the ticket that asked for it.
+import test_tabs { BrowserTab, css, open_tab, role }
+import ./playing { fill, fill_all, fill_rest, pairs_of, plant, pods_in, red_line, suppose, text_of }
+
+with test_tabs
+
+const window = "/?bed=window-1"
+
+// The lines of the counts in the list that have a button.
+fn offered(tab: BrowserTab) -> Text { text_of(tab, ".counts li:has(button) span") }
+
+// Those whose tags are met.
+fn met(tab: BrowserTab) -> Text { text_of(tab, ".counts li:has([data-standing=met]) span") }
+
+test "case 1: only a count that settles its line has the button, and the keys outlast it" {
+  tab = open_tab(window)
+  fill(tab, "A2", "")
+  expect tab.count(css(".counts li")) == 3 and offered(tab) == "The line from A2 to B2"
+  expect text_of(tab, ".counts button") == "Fill the rest"
+
+  tab.click(role(:button, "Fill the rest: The line from A2 to B2 holds 4 weak height copies"))
+  expect pairs_of(tab, "A2") == "?? tt" and met(tab) == "The line from A2 to B2"
+  expect offered(tab) == "" and tab.is_focused(css(".counts"))
+  expect text_of(tab, ".planting[aria-pressed=true] .name") == "A2"
+  tab.press("2")
+  expect pairs_of(tab, "A2") == "Pp tt"
+}
+
+test "case 2: a press is one step of Undo and Redo, and is saved" {
+  tab = open_tab(window)
+  fill(tab, "A3", "Pp")
+  fill_rest(tab, "A3 to C1")
+  expect pods_in(tab, ".bed") == "pp T? ?? ?? Pp T? P? T? PP tt PP T?"
+  tab.click("Undo")
+  expect pods_in(tab, ".bed") == "pp T? ?? ?? Pp T? P? T? P? tt P? T?"
+  tab.click("Redo")
+  tab.reload()
+  expect pods_in(tab, ".bed") == "pp T? ?? ?? Pp T? P? T? PP tt PP T?"
+}
+
+test "case 3: it goes by wrong notes too, and doesn't follow up what comes of them" {
+  tab = open_tab(window)
+  fill(tab, "C1", "Pp")
+  fill_rest(tab, "A3 to C1")
+  expect pods_in(tab, ".bed") == "pp T? ?? ?? PP T? P? T? PP tt Pp T?"
+
+  fill(tab, "A2", "")
+  fill_rest(tab, "Row A holds 4 weak color")
+  expect pairs_of(tab, "A2") == "pp ??" and met(tab) == "Row A"
+  expect text_of(tab, ".planting[data-growth=wilted] .name") == "B1 | B2"
+}
+
+test "case 4: a red tag has no button, though its line has an open copy" {
+  tab = open_tab(window)
+  fill_all(tab, [("A3", "Pp"), ("C1", "Pp")])
+  expect red_line(tab) == "The line from A3 to C1 holds 1 weak color copy."
+  expect pairs_of(tab, "B2") == "P? tt" and not offered(tab).contains("A3 to C1")
+  fill(tab, "C1", "Pp")
+  expect offered(tab).contains("A3 to C1")
+}
+
+test "case 5: a tag that counts both genes fills both, and the hint closes" {
+  tab = open_tab("/?bed=kitchen-1")
+  others = ".planting:not({plant("A4")}):not({plant("B4")})"
+  before = pods_in(tab, others)
+  fill(tab, "B4", "")
+  tab.click("Hint")
+  expect tab.count(css(".hint")) == 1
+  fill_rest(tab, "A4 to B4")
+  expect tab.count(css(".hint")) == 0 and pods_in(tab, others) == before
+  expect pairs_of(tab, "A4") == "PP TT" and pairs_of(tab, "B4") == "PP TT"
+}
+
+test "case 6: the open copies all become weak if the count takes every one" {
+  tab = open_tab("/?bed=abbey-3")
+  fill(tab, "B2", "")
+  fill_rest(tab, "A3 to C1 holds 9 weak copies of the two genes together")
+  expect ["A3", "B2", "C1"].map(name => pairs_of(tab, name)) == ["Pp Tt", "Pp tt", "pp tt"]
+}
+
+test "case 7: a press can solve the bed, and the keys still work then" {
+  tab = open_tab(window)
+  fill_all(tab, [("A1", "TT"), ("A2", "Pp tt"), ("A3", "Pp Tt"), ("B1", "Pp Tt"), ("C1", "Tt")])
+  expect text_of(tab, ".blooms") == "4 of 6 in bloom"
+  fill_rest(tab, "A3 to C1")
+  expect tab.is_visible("The whole bed is in bloom")
+    and text_of(tab, ".current").ends_with("solved")
+  tab.press("ctrl+z")
+  expect text_of(tab, ".blooms") == "4 of 6 in bloom"
+}
+
+test "there's no button during a trial, or while it waits for its supposition" {
+  tab = open_tab(window)
+  fill(tab, "A2", "")
+  tab.click("What if?")
+  expect offered(tab) == ""
+  tab.click("What if?")
+  expect offered(tab) == "The line from A2 to B2"
+
+  // The ink settles one of B2's lines, and the pencil another.
+  suppose(tab, "A3", "Pp")
+  fill(tab, "B2", "")
+  expect offered(tab) == ""
+  tab.click("Keep it")
+  expect offered(tab) == "The line from A2 to B2 | The line from A3 to C1"
+}
