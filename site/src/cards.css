@@ -1,27 +1,30 @@
-.counts { display: grid; gap: 0.15rem; margin: 0; padding: 0; list-style: none; }
+.counts {
+  container-type: inline-size;
+  display: grid;
+  gap: 0.3rem;
+  margin: 0;
+  padding: 0;
+  list-style: none;
+}
+
 .counts:empty { display: none; }
 
 /* A row has room for its button, so that the rows below stay put when that comes or goes. */
 .counts li {
   display: grid;
-  grid-template: "tag line fill" auto "tag found fill" auto / auto minmax(0, 1fr) auto;
+  grid-template-columns: auto minmax(0, 1fr) 6.25rem;
   align-items: center;
-  column-gap: 0.4rem;
+  gap: 0.3rem;
   min-height: 44px;
   margin: 0;
-  line-height: 1.25;
 }
 
-.counts .tag-icon { grid-area: tag; }
-.counts span { grid-area: line; align-self: end; }
-.counts button { grid-area: fill; min-height: 44px; padding-inline: 0.5rem; }
+.counts div { display: grid; line-height: 1.25; }
+.counts small { color: var(--muted-foreground); font-size: 0.9rem; }
+.counts button { min-height: 44px; padding: 0 0.25rem; line-height: 1.2; white-space: normal; }
 
-.counts small {
-  grid-area: found;
-  align-self: start;
-  color: var(--muted-foreground);
-  font-size: 0.9rem;
-  white-space: nowrap;
+@container (max-width: 21rem) {
+  .counts li { grid-template-columns: auto minmax(0, 1fr) 4rem; }
 }
 
 .notice {

@@ -25,8 +25,10 @@ pub view CountsThrough(game: session) {
     for tally in @board.tallies() if tally.count.line.passes(game.selected) key tally.count {
       <li>
         <TagIcon count={tally.count} standing={@board.standing(tally)}/>
-        <span>{wording.capitalized(wording.line_name(tally.count.line, @board.rows()))}</span>
-        <small>{explain.progress(tally, @board.notes)}</small>
+        <div>
+          <span>{wording.capitalized(wording.line_name(tally.count.line, @board.rows()))}</span>
+          <small>{explain.progress(tally, @board.notes)}</small>
+        </div>
         if game.can_fill(tally) {
           <button
             aria-label="Fill the rest: {wording.holds(tally.count, @board.rows())}"

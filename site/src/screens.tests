@@ -2,7 +2,7 @@
 import test_tabs { BoundingBox, BrowserTab, css, open_blank_tab, open_tab, wait }
 import ./levels { Level }
 import ./plain
-import ./playing { explain_what_if, fill, pairs_of, plant, suppose, text_of }
+import ./playing { explain_what_if, fill, fill_all, pairs_of, plant, suppose, text_of }
 
 with test_tabs
 
@@ -57,6 +57,37 @@ test "on a phone, Show me brings its words into sight with the choices" {
   tab.click("Rule it out")
   wait(1s)
   expect are_in_sight(tab, ".picker")
+}
+
+test "on a phone, Fill the rest is easy to tap, and the list fits and stays put" {
+  set_time_limit(120s)
+  (width, height) = each((390, 780), (360, 740), (320, 640), (780, 390))
+  tab = open_phone("/?bed=window-1")
+  tab.resize(width, height)
+  fill_all(tab, [("A3", "Pp"), ("B2", "")])
+  (buttons, rows) = (css(".counts button"), css(".counts li"))
+  expect tab.bounding_boxes(buttons).map(box => min(box.width, box.height) >= 44.0) == [true, true]
+  expect ["html", "aside", ".counts"].all(part => not tab.overflows_horizontally(css(part)))
+
+  heights = tab.bounding_boxes(rows).map(box => box.height)
+  tab.tap(css(".counts li:first-child button"))
+  expect pairs_of(tab, "A2") == "?? tt"
+  expect tab.bounding_boxes(rows).map(box => box.height) == heights
+}
+
+test "Enter on Fill the rest fills one line, even if it's held, and the keys work after it" {
+  set_time_limit(120s)
+  tab = open_tab("/?bed=window-1")
+  fill_all(tab, [("A3", "Pp"), ("B2", "")])
+  expect tab.bounding_boxes(css(".counts button")).size == 2
+  tab.focus(css(".counts li:first-child button"))
+  tab.key_down("enter")
+  tab.key_repeat("enter")
+  tab.key_up("enter")
+  expect pairs_of(tab, "A2") == "?? tt" and pairs_of(tab, "B2") == "P? tt"
+
+  for key in ["tab", "enter", "left", "2"] { tab.press(key) }
+  expect pairs_of(tab, "B2") == "PP tt" and pairs_of(tab, "B1") == "Pp T?"
 }
 
 test "the keys still work once the What if? button has been disabled under the focus" {
