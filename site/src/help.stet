@@ -116,6 +116,11 @@ view Tags() {
       "In larger beds: the p's and the t's together come to five."
     </li>
   </ul>
+  <p>
+    "Once a tag's weak copies are all found, or it needs every open copy to be weak, its count "
+    "in the list for the selected plant has a “Fill the rest” button. That fills in the one line, "
+    "going by your notes, right or wrong. It isn't offered during a “what if?”."
+  </p>
 }
 
 view SampleTag(counted: Counted, weak: Size) {

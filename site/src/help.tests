@@ -43,3 +43,9 @@ test "the help explains trials, with a sample of pencil and their key" {
   tab.click("Keys")
   expect tab.has_text(css(".help details"), "what if?")
 }
+
+test "the help mentions Fill the rest" {
+  tab = open_tab("/")
+  tab.click("How to play")
+  expect tab.has_text(css(".help"), "“Fill the rest” button")
+}
