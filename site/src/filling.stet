@@ -39,9 +39,26 @@ pub fn filled(board: Board, tally: Tally) -> Board? {
   claim if board.is_right() and result is some(after) { after.is_right() }
 
   rest = try rest_of(tally, board.notes)
-  board.after_writing(tally.sites.map(site => {
-    Finding { site, note: completed(board.notes.at(site), rest) }
-  }))
+  entries = tally.sites.map(site => Finding { site, note: completed(board.notes.at(site), rest) })
+  written = board.after_writing(entries)
+  prove every site in tally.sites {
+    written.notes.at(site) == completed(board.notes.at(site), rest)
+  }
+
+  proof meets_the_count(tally, board.notes, written.notes, rest)
+  written
+}
+
+proof fn meets_the_count(tally: Tally, before: Notes, after: Notes, rest: Allele) {
+  require rest_of(tally, before) == rest
+  require every site in tally.sites { after.at(site) == completed(before.at(site), rest) }
+  claim tally.written_weak(after) == tally.count.weak
+
+  if rest == :strong {
+    sum_same(tally.sites, site => after.at(site).weak, site => before.at(site).weak)
+  } else {
+    sum_same(tally.sites, site => after.at(site).weak, site => 2 - before.at(site).strong)
+  }
 }
 
 // The note with each of its open copies made this kind.
