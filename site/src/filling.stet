@@ -54,6 +54,7 @@ proof fn meets_the_count(tally: Tally, before: Notes, after: Notes, rest: Allele
   require every site in tally.sites { after.at(site) == completed(before.at(site), rest) }
   claim tally.written_weak(after) == tally.count.weak
 
+  // Each pair ends with the fewest weak copies that it could have had, or each with the most.
   if rest == :strong {
     sum_same(tally.sites, site => after.at(site).weak, site => before.at(site).weak)
   } else {
