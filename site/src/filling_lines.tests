@@ -1,6 +1,13 @@
 // "Fill the rest" on the page. The numbered cases are those of the ticket that asked for it.
 import test_tabs { BrowserTab, css, open_tab, role }
+import ./bed
+import ./board { Board }
+import ./levels { BedName }
+import ./notes { Note }
 import ./playing { fill, fill_all, fill_rest, pairs_of, plant, pods_in, red_line, suppose, text_of }
+import ./setter
+import ./sketch
+import ./wording
 
 with test_tabs
 
@@ -103,4 +110,34 @@ test "there's no button during a trial, or while it waits for its supposition" {
   expect offered(tab) == ""
   tab.click("Keep it")
   expect offered(tab) == "The line from A2 to B2 | The line from A3 to C1"
+}
+
+test "in the largest bed, each line is filled in one press once its weak copies are found" {
+  set_time_limit(5m)
+  var board = Board(setter.set(BedName { level: :abbey, number: 3 })), presses = 0
+  tab = open_tab("/?bed=abbey-3")
+  for tally in board.tallies() {
+    var is_open = false
+    for site in tally.sites {
+      right = Note.of_pair(board.puzzle.peek().at(site))
+      if board.notes.at(site) == right { continue }
+      if right.weak > 0 {
+        fill(tab, wording.plant_name(site.spot), right.spelled(site.gene))
+      } else {
+        is_open = true
+      }
+
+      board.write(site, right)
+    }
+
+    if is_open {
+      fill(tab, wording.plant_name(tally.sites[0].spot), "")
+      fill_rest(tab, wording.holds(tally.count, 7))
+      presses += 1
+    }
+
+    expect pods_in(tab, ".bed") == sketch.spelled(bed.sites(7), board.notes)
+  }
+
+  expect presses > 5
 }
