@@ -16,8 +16,8 @@ been tried only in Chromium.
 
 Pick a plant, and choose its pairs: `PP`, `Pp` or `pp` for color, and `TT`, `Tt` or `tt` for height.
 If you know only one copy, note that, as in `?p`. The arrow keys move, the digits choose, and H asks
-for a hint, which first says where to look and then explains. W begins a "what if?" in pencil. "How
-to play" has the rest.
+for a hint, which first says where to look and then explains. W begins a "what if?" in pencil. "Fill
+the rest" finishes a line that its tag has settled. "How to play" has more.
 
 There are five levels, from 6 plants to 28, with 9,999 numbered beds in each. From the third level
 on, some tags count both genes together, and the last two call for a short "what if?". The address
@@ -177,11 +177,18 @@ The ticket for it left these open:
 - Each "what if?" hint can be shown as a trial. That trial can be ruled out, which writes just what
   "Write it in" would have.
 
+**Fill the rest** (filling.stet)
+
+- If your notes are right, it never writes a wrong one.
+- It changes only open copies that its tag counts, and leaves that tag met.
+- A line can be filled exactly when it has open copies, and the weak copies found make its count
+  either alone or with all of those.
+
 **The answer stays hidden** (app.stet, package.stet). The compiler checks that nothing on the page
 but a hint reads the answer out of a puzzle, that only the setter and hints run the solver, and that
 only session.stet asks for a hint. That doesn't cover setter.stet and puzzle.stet, which make and
 hold the answer, or stop new code from reasoning from the clues as a player does. A trial does that,
-to judge the pencil that you've written.
+to judge the pencil that you've written, and so does "Fill the rest".
 
 The proofs are about the rules as `fits` states them in clues.stet, and about calls that return.
 They stop at the values that the views and the session are given, so none says what's on the screen,
@@ -205,6 +212,9 @@ or that the browser keeps what's saved.
 - That the page sends each choice to ink or to pencil as it should, and saves a trial's ink and
   pencil apart. So the proofs keep a trial from changing its ink, and tests keep the page from it.
   Also that pencil never solves a bed, that there's no hint during a trial, and the card's words.
+- That each "Fill the rest" button is shown when its line can be filled, fills that line, and isn't
+  there during a trial. A plain model also fills each line of 12 beds of each level in the same way,
+  with right and wrong notes.
 - That the page draws what the rules say. For four beds of each level, with right and wrong notes,
   every pod, bloom and tag is read back and compared with a plain model that never sees the answer.
   Each tag is also tested to point through its own plants, and no others.
@@ -217,7 +227,7 @@ It's all in site/src, and each file begins by saying what it's for.
 
 | Part | Files |
 |-|-|
-| The rules, with no state or views | genes, bed, notes, clues, rules, solver, puzzle, setter, levels, board, forcing, trial, hints |
+| The rules, with no state or views | genes, bed, notes, clues, rules, solver, puzzle, setter, levels, board, forcing, trial, hints, filling |
 | Words and geometry | wording, explain, layout, keys |
 | Lemmas | proofs/rules, proofs/solver, proofs/forcing, proofs/trial |
 | State | session, progress |
