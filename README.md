@@ -125,21 +125,25 @@ The ticket for it left these open:
 
 ## What's proved
 
+The proofs cover the game's rules, and not the page around them. What's on the screen, what a button
+or key does, and what the browser keeps are only tested. The proofs take the rules of heredity and
+counting as clues.stet states them, and don't promise that a calculation finishes.
+
 **The bed** (genes.stet, bed.stet, clues.stet)
 
-- The test for whether two parents can have an offspring says yes exactly when it can take one copy
-  from each.
+- Two parents can have an offspring exactly when it can take one copy from each.
 - A line across is one generation. A slanting line is a founder, its offspring on that side, that
   one's offspring, and so on. A count takes each pair on its line once, and no others.
 
 **The puzzles** (puzzle.stet, rules.stet, solver.stet)
 
 - Every puzzle has exactly one answer that fits the pedigree, the flowers and the counts. The setter
-  itself isn't proved. Each puzzle that it proposes is checked at run time before it's shown, and
-  the proof is that this check is enough.
-- The solver never rules out a garden that's still possible.
-- What's written in at the start is just what the flowers show. Each count is among the tags that
-  are given to the drawing, and there are no others.
+  itself isn't proved. Each puzzle that it proposes is checked before it's shown, and the proof is
+  that this check is enough.
+- The solver, which does the reasoning for that check and for hints, never rules out a pair that's
+  still possible.
+- What's written in at the start is just what the flowers show. Every count has a tag, and there are
+  no other tags.
 
 **Your notes** (board.stet)
 
@@ -148,32 +152,35 @@ The ticket for it left these open:
 - A tag is broken exactly when no way of filling in its line would give its count. It's met exactly
   when the line is full and does give it.
 - While all your notes are right, each settled plant blooms, none wilts and no tag is broken.
-- The ink solves a bed exactly when every pair is the answer's, and then every plant is in bloom. If
-  it's full but not solved, there's a broken rule to tell you of.
-- What a flower shows can't be changed, and the list of notes that's saved brings back every note.
+- Your ink solves a bed exactly when every pair is right, and then every plant is in bloom. A bed
+  that's full but not solved always has a broken rule to tell you of.
+- What a flower shows can't be changed.
+- The list that's made for saving leaves out none of your ink or pencil.
 
 **Hints** (hints.stet, solver.stet)
 
-- There's a hint exactly when the bed isn't solved, whatever you've written and in whatever order.
+- Outside a trial, there's a hint exactly when the bed isn't solved, whatever you've written.
 - If a pair is wrong, the hint names a pair that's wrong. Otherwise it adds to your notes, and what
   it adds is true of the answer.
-- Each step of a hint follows from the one rule that it names, your notes and the steps before it. A
-  "what if?" reaches a broken rule within two steps, and concludes just that what it supposed is
-  false. It comes only when the solver gets nothing more from any one rule.
-- "Write it in" writes all that the hint concluded, and nothing else. "Rub it out" takes that one
-  pair back to what its flower shows. Each changes something, and neither loses a right note.
+- Each step of a hint follows from one family or one tag, your notes and the steps before it.
+- A "what if?" hint reaches a broken rule within two steps, and concludes just that what it supposed
+  is false. It comes only when the solver gets nothing more from any one family or tag.
+- "Write it in" adds all that the hint concluded to your notes, and nothing else.
+- "Rub it out" takes the wrong pair back to what its flower shows, even if one of its copies was
+  right. It changes no other pair.
 
 **Trials** (trial.stet, forcing.stet, hints.stet)
 
 - If your ink is right, "Rule it out" never writes a wrong note, whatever you've penciled.
-- A trial can begin exactly when the ink is unsolved, breaks no rule, and says less than the
-  supposition. Pencil only adds to those two, and has no note that wasn't asked for.
+- Pencil only adds to the ink and the supposition, and has no note that wasn't asked for. When a
+  trial may begin is only tested.
 - Penciling leaves a trial's ink as it is. "Drop it" gives back that ink, and "Keep it" the ink with
-  all the pencil. The list of pencil that's saved brings all of it back.
-- A trial can be ruled out exactly when its forced copies break a rule and some note says what's
-  left. That note is all that's written. What's forced doesn't depend on any order.
-- If a rule is broken but the supposition isn't refuted, the pair that's picked for the card is in a
-  broken rule, and has pencil that isn't forced.
+  all the pencil.
+- A trial can be ruled out exactly when its forced copies break a rule, and some note says what's
+  left without the supposition. That note is all that's written. The order in which you penciled
+  doesn't matter.
+- If a rule is broken only with the help of pencil that isn't forced, the card names a pair that has
+  such pencil and is part of a broken rule.
 - Each "what if?" hint can be shown as a trial. That trial can be ruled out, which writes just what
   "Write it in" would have.
 
@@ -181,23 +188,19 @@ The ticket for it left these open:
 
 - If your notes are right, it never writes a wrong one.
 - It changes only open copies that its tag counts, and leaves that tag met.
-- A line can be filled exactly when it has open copies, and the weak copies found make its count
-  either alone or with all of those.
+- Outside a trial, a line can be filled exactly when it has open copies, and its count needs them
+  all to be strong, or all to be weak.
 
 **The answer stays hidden** (app.stet, package.stet). The compiler checks that nothing on the page
 but a hint reads the answer out of a puzzle, that only the setter and hints run the solver, and that
 only session.stet asks for a hint. That doesn't cover setter.stet and puzzle.stet, which make and
-hold the answer, or stop new code from reasoning from the clues as a player does. A trial does that,
-to judge the pencil that you've written, and so does "Fill the rest".
-
-The proofs are about the rules as `fits` states them in clues.stet, and about calls that return.
-They stop at the values that the views and the session are given, so none says what's on the screen,
-or that the browser keeps what's saved.
+hold the answer. Other code may still reason from the clues as a player does, which is how trials
+and "Fill the rest" work.
 
 ## What's only tested
 
-- That `fits` means what the brief does. In 20 beds of each level, a plain search with its own
-  lines, parents and inheritance finds the same single answer.
+- That the rules in clues.stet mean what the brief does. In 20 beds of each level, a plain search
+  with its own lines, parents and inheritance finds the same single answer.
 - That the setter finishes, that its beds suit their level, and that the level's own reasoning needs
   every count. The tests try a sample.
 - That each bed stays the same puzzle. One bed of each level is written out in full, and 32 of each
@@ -207,6 +210,8 @@ or that the browser keeps what's saved.
   three pairs, or a line of three.
 - That the words of a hint match its reasoning, that a hint comes only when it's asked for, and that
   the one on show is for the notes as they are now.
+- That a trial begins only on unsolved ink that breaks no rule, with a supposition that adds to it.
+  The claims about this use the code's own test for it, so they could miss a slip there.
 - That "forced" means what the rules above say. A plain model with its own families and lines gives
   the same verdict on random trials, at each stage of two beds of each level.
 - That the page sends each choice to ink or to pencil as it should, and saves a trial's ink and
