@@ -51,3 +51,56 @@ All of it was on the built site in Chromium, with phones and touch emulated.
 - Two slips, planted in a scratch copy. The compiler refused a view that read the answer. But every
   claim was still proved when a trial could begin on ink that breaks a rule, so that rule is only
   tested.
+
+## 2027-01-09, a second review, of bcb371e
+
+The code is the same as above, so I looked where that review didn't. I found one more bug, in the
+layout, and none in the hints' reasoning or in saving.
+
+### The bug
+
+**In a small window that's wider than it's tall, the bed shrinks to a sliver or disappears.**
+
+- **Input.** Open `?bed=cottage-1` in a 1280 by 800 window, with the browser's zoom at 400%. Or open
+  it at 412 by 380 or 360 by 330, which is about half of an upright phone's split screen.
+- **The right answer.** The bed can be seen and read, if need be by scrolling, since the game can't
+  be played without it. Someone who zooms the browser is asking for a larger bed. At 412 by 412, the
+  garden does get the whole width.
+- **What it did.** At 400% there's no bed at all, only the heading and the controls, and nothing
+  says why. On the screen, the garden is 896 pixels wide at 100%, 640 at 200%, 320 at 300% and 0 at
+  400%. At 412 by 380 it's 92 wide, and at 360 by 330 it's 40, with plants 7 wide and letters 1
+  high. "Zoom in" is then mostly or wholly off the left edge, and the page doesn't scroll to it.
+
+### For the owner to decide
+
+- **On a phone, a hint's explanation can open at its end.** At 375 by 553, follow the hints in
+  cloister-1 to the first "what if?", and press "Tell me more". Only its last two lines show, with
+  the conclusion, and the rest is a scroll up. At 390 by 664 it all shows, but "Show me" then
+  scrolls the color choices out of sight. The tests of trials on a phone use 390 by 780.
+- **On a phone, the message about a broken rule can be out of sight.** At 390 by 664, the wrong
+  window-1 of the review above reads "6 of 6 in bloom", and only the red tag and its line warn of
+  it.
+- **"Zoom in" and hints don't bring their plant into sight.** In abbey-1 at 1280 by 800, select G1
+  and press "Zoom in". G1 is out of sight, and a digit still writes on it. A hint then names B1,
+  with all three of its rings out of sight. README.md promises only that the arrows move the view.
+- **A screen reader may say `PP`, `Pp` and `pp` alike.** The labels of the choices and the plants,
+  and the hints, tell them apart only by capitals. I read the labels, and had no screen reader.
+- **H and W do nothing on a Russian keyboard layout,** though Ctrl+Z works. Their buttons still do.
+
+### What I tried
+
+All of it was in Chromium on the released site, apart from the last item. Phones, touch and keyboard
+layouts were emulated.
+
+- 7,707 hints, 389 of them "what if?", which solved 300 random beds of all five levels. A checker of
+  my own read each one's words. Every conclusion followed from the reasons given, every number was
+  right, "No one clue is enough" was true, and "Write it in" wrote just what was said.
+- Over 20 window sizes, down to 320 by 180, the browser's zoom, large fonts, dark mode and forced
+  colors. Pinching, dragging, quick taps, turning the phone, and held arrows while zoomed in.
+- Keys under both dialogs, with Ctrl, Alt, Shift and Caps Lock, on the number pad, and in French,
+  German and Russian layouts.
+- A tab that's frozen, or kept for Back, while another writes. Storage cleared during play, two beds
+  solved in two tabs, bed 9,999, and about 400 beds in one visit, which leaked nothing to speak of.
+- Serving the site from folders with spaces, accents and `%` in their names. Opened as a file, it
+  says that it doesn't run that way.
+- `slow/every_bed.sh` passes, and the pinned beds are the same when set in JavaScript.
