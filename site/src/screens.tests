@@ -1,20 +1,11 @@
 // These need a real layout, so they run in Chromium.
-import test_tabs { BoundingBox, BrowserTab, css, open_blank_tab, open_tab, wait }
+import test_tabs { BrowserTab, css, open_tab, wait }
 import ./levels { Level }
 import ./plain
 import ./playing { explain_what_if, fill, fill_all, pairs_of, plant, suppose, text_of }
+import ./sight { bottom, holds_whole_bed, is_within, open_phone }
 
 with test_tabs
-
-fn open_phone(address: Str) -> BrowserTab {
-  tab = open_blank_tab()
-  tab.add_touch_screen()
-  tab.visit(address)
-  tab.resize(390, 780)
-  tab
-}
-
-fn bottom(box: BoundingBox) -> F64 { box.y + box.height }
 
 fn selected(tab: BrowserTab) -> Text { text_of(tab, ".planting[aria-pressed=true] .name") }
 
@@ -132,14 +123,6 @@ test "the arrows keep the selected plant in sight when the bed is zoomed in" {
   expect selected(tab) == "G1" and lawn.y <= tip.y and bottom(tip) <= bottom(lawn) + 1.0
 }
 
-// It allows a pixel for rounding.
-fn is_within(inner: BoundingBox, outer: BoundingBox) -> Bool {
-  outer.x - 1.0 <= inner.x
-    and outer.y - 1.0 <= inner.y
-    and inner.x + inner.width <= outer.x + outer.width + 1.0
-    and bottom(inner) <= bottom(outer) + 1.0
-}
-
 // The keys that visit every plant, by going along each row and back along the next.
 fn tour(rows: Int) -> List<Text> {
   var keys = List<Text>()
@@ -172,9 +155,7 @@ test "in any window and at any zoom, the arrows show each plant, and hide no mor
     visited.add(name)
     expect is_within(tab.bounding_box(css("{plant(name)} .plot")), frame)
     expect is_within(frame, tab.bounding_box(css(".bed")))
-    if zooms == 0 {
-      expect tab.bounding_boxes(css(".bed .plot, .bed .tag")).all(box => is_within(box, frame))
-    }
+    if zooms == 0 { expect holds_whole_bed(tab) }
   }
 
   expect visited.size == plain.plants_of(level.rows).size
