@@ -1,7 +1,7 @@
 // The layout in windows of every shape, from 320 by 200 up.
 import test_tabs { BrowserTab, css, open_tab, wait }
-import ./playing { fill, pairs_of }
-import ./sight { holds_whole_bed, open_phone }
+import ./playing { fill, fill_all, pairs_of, suppose }
+import ./sight { holds_whole_bed, is_within, open_phone, window_of }
 
 with test_tabs
 
@@ -41,4 +41,57 @@ test "a larger window gives the garden all the width that the controls leave" {
     tab.resize(width, height)
     expect tab.bounding_box(css(".lawn")).width == garden
   }
+}
+
+// Pointing at a thing scrolls to it, and fails the test if something else is in the way.
+fn can_reach(tab: BrowserTab, target: Str, width: Int, height: Int) -> Bool {
+  tab.hover(target)
+  is_within(tab.bounding_box(target), window_of(width, height))
+}
+
+// These are on both sides of each size at which the layout changes.
+const widths = [320, 371, 480, 559, 560, 577, 700, 896, 897, 1600]
+const heights = [200, 250, 290, 330, 370, 371, 560, 900]
+
+test "in any window, the garden has room, and it and the controls are only a scroll up or down" {
+  set_time_limit(5m)
+  tab = open_tab("/?bed=abbey-9999")
+  tab.set_frame_rate(4)
+  width = each(widths)
+  for height in heights {
+    tab.resize(width, height)
+    expect has_room_for_bed(tab) and not scrolls_sideways(tab)
+    expect tab.bounding_box(css(".lawn")).height <= F64(height)
+    for target in [css(".counts li:last-child"), "Hint", "Zoom in", "How to play"] {
+      expect can_reach(tab, target, width, height)
+    }
+  }
+}
+
+test "in the smallest windows, each card's and each dialog's buttons can be pressed" {
+  set_time_limit(5m)
+  (width, height) = each((320, 200), (560, 200), (320, 371))
+  tab = open_phone("/?bed=window-1", width: width, height: height)
+  tab.set_frame_rate(4)
+  suppose(tab, "A2", "TT")
+  for button in ["Rule it out", "Hint", "Tell me more", "Write it in", "Undo", "Start over"] {
+    expect not scrolls_sideways(tab)
+    tab.click(button)
+  }
+
+  for (opener, closer) in [
+    (Text("How to play"), "Back to the garden"),
+    (css(".current"), "Close"),
+  ] {
+    tab.click(opener)
+    expect not tab.overflows_horizontally(css("dialog"))
+    tab.click(closer)
+  }
+
+  fill_all(tab, [
+    ("A1", "TT"), ("A2", "Pp tt"), ("A3", "Pp Tt"), ("B1", "Pp Tt"), ("B2", "PP"), ("C1", "PP Tt"),
+  ])
+  expect has_room_for_bed(tab) and not scrolls_sideways(tab)
+  tab.click("Sow another")
+  expect tab.address() == "/?bed=window-2"
 }
