@@ -49,6 +49,17 @@ The brief left these open:
 - Tabs on one bed share their notes, and a change in one ends the other's hint and its Undo. A
   browser has no lock on its storage, so if both save within a few milliseconds, one may be lost.
 
+### Seeing, hearing and steering the bed
+
+These must always hold:
+
+- From 320 by 200 up, you can always see the bed and reach every control.
+
+And this is how they're kept:
+
+- **The garden** is at least 240 pixels wide and 200 high. Where that leaves no room for the rest,
+  the page scrolls up and down, and never sideways.
+
 ### Trials in pencil
 
 Ordinary notes are ink. A trial tries out one supposition in pencil. These must always hold:

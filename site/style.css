@@ -22,5 +22,5 @@
   --tag-edge: #86683c;
 }
 
-body { background: var(--paper); }
+html, body { background: var(--paper); }
 h1, h2, h3 { margin: 0; font-family: var(--font-heading); }

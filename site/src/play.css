@@ -1,4 +1,5 @@
-.page { display: grid; grid-template: auto minmax(0, 1fr) / minmax(0, 1fr); height: 100dvh; }
+/* The garden is never less than 240 by 200. If the window is too short for that, the page scrolls. */
+.page { display: grid; grid-template: auto minmax(200px, 1fr) / minmax(0, 1fr); height: 100dvh; }
 main { display: grid; grid-template: minmax(0, 1fr) / minmax(0, 1fr) 24rem; }
 
 aside {
@@ -35,12 +36,23 @@ aside {
 
 /* In a tall, narrow window the bed stays in sight, and the controls scroll beneath it. */
 @media (max-width: 56rem) and (orientation: portrait) {
-  main { grid-template: auto minmax(0, 1fr) / minmax(0, 1fr); }
+  main { grid-template: auto minmax(3.5rem, 1fr) / minmax(0, 1fr); }
   .lawn { height: min(106vw, 54dvh); border-radius: 0; }
   aside { gap: 0.6rem; padding: 0.6rem 0.75rem 1rem; }
 }
 
 @media (max-width: 56rem) and (orientation: landscape) {
-  main { grid-template-columns: minmax(0, 1fr) 20rem; }
+  main { grid-template-columns: minmax(240px, 1fr) minmax(0, 20rem); }
   aside { gap: 0.6rem; padding-inline: 0.75rem; }
+}
+
+/*
+ * A small window has no room for the controls beside the garden, and too little beneath it. So they
+ * follow it down the page. 371px is the height at which 54dvh, above, comes to 200px.
+ */
+@media (width < calc(20rem + 240px)) and ((orientation: landscape) or (height < 371px)) {
+  .page { display: block; height: auto; }
+  main { display: block; }
+  .lawn { height: max(200px, 54dvh); border-radius: 0; }
+  aside { padding: 0.6rem 0.75rem 1rem; overflow-y: visible; }
 }
