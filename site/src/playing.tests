@@ -49,6 +49,8 @@ pub fn pods_in(tab: BrowserTab, selector: Str, pod: Str = ".pod") -> Text {
 
 pub fn text_of(tab: BrowserTab, selector: Str) -> Text { tab.texts(css(selector)).join(" | ") }
 
+pub fn selected(tab: BrowserTab) -> Text { text_of(tab, ".planting[aria-pressed=true] .name") }
+
 // The answer to the first cottage plot, which was worked out by hand from its flowers and tags.
 pub const cottage_answer: List<(Text, Text)> = [
   ("A1", "PP"), ("A2", "PP tt"), ("A3", "Tt"), ("A4", "Pp Tt"), ("B1", "PP"), ("B2", "Pp Tt"),

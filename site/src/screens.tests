@@ -2,12 +2,10 @@
 import test_tabs { BrowserTab, css, open_tab, wait }
 import ./levels { Level }
 import ./plain
-import ./playing { explain_what_if, fill, fill_all, pairs_of, plant, suppose, text_of }
+import ./playing { explain_what_if, fill, fill_all, pairs_of, plant, selected, suppose }
 import ./sight { bottom, holds_whole_bed, is_within, open_phone }
 
 with test_tabs
-
-fn selected(tab: BrowserTab) -> Text { text_of(tab, ".planting[aria-pressed=true] .name") }
 
 test "on a phone, the whole bed and its controls are in sight together" {
   set_time_limit(120s)
