@@ -1,7 +1,9 @@
 // The keys in a bed that's zoomed in, or that a small window has scrolled away.
-import test_tabs { BrowserTab, css, open_tab, wait }
+import random
+import test_tabs { BrowserTab, css, open_tab, role, wait }
+import ./keys
 import ./playing { fill, pairs_of, plant, selected }
-import ./sight { is_within }
+import ./sight { is_within, window_of }
 
 with test_tabs
 
@@ -49,4 +51,124 @@ test "a digit brings the plant that it writes on into sight" {
   tab.press("2")
   wait(1s)
   expect pairs_of(tab, "G1") == "Pp ??" and is_in_frame(tab, "G1") and scale(tab) == 2.0
+}
+
+test "wherever Tab stops, the arrows and digits do the same" {
+  set_time_limit(5m)
+
+  // A link that names no bed brings a toast, which is drawn apart from the rest.
+  tab = open_tab("/?bed=moon-1")
+  tab.click("Zoom in")
+  wait(500ms)
+  var has_seen_toast = false
+  for stop in 0..30 {
+    (key, next) = [("left", "B1"), ("right", "B3"), ("up", "A2"), ("down", "C1")][stop % 4]
+    fill(tab, "B2", "")
+    tab.focus(css(".current"))
+    for _ in 0..stop { tab.press("tab") }
+    has_seen_toast = tab.is_focused("Dismiss")
+    for digit in ["2", "7"] { tab.press(digit) }
+    expect pairs_of(tab, "B2") == "Pp Tt"
+    for digit in ["4", "9", "0"] { tab.press(digit) }
+    expect pairs_of(tab, "B2") == "P? T?"
+    tab.press(key)
+    expect selected(tab) == next and scale(tab) == 2.0
+    if has_seen_toast { break }
+  }
+
+  expect has_seen_toast
+}
+
+test "each arrow and digit plays while the garden has the focus, where + and - still zoom" {
+  set_time_limit(5m)
+  (played, focused) = (open_zoomed_in("C4"), open_tab("/?bed=abbey-1", browser: "other"))
+  fill(focused, "C4", "")
+  for key in ["+", "+", "-"] { focused.press_in(role(:group, "The garden"), key) }
+  wait(1s)
+  zoomed = scale(focused)
+  expect zoomed > 1.0
+  for command in keys.commands().filter(command => command.id is :move(_) | :choose(_, _)) {
+    played.press(command.keys)
+    focused.press_in(role(:group, "The garden"), command.keys)
+    expect selection(focused) == selection(played)
+  }
+
+  wait(1s)
+  expect scale(focused) == zoomed
+}
+
+fn selection(tab: BrowserTab) -> (Text, Text) { (selected(tab), pairs_of(tab, selected(tab))) }
+
+// Drags the bed a long way toward a corner of its frame. They're numbered in reading order.
+fn drag_to_corner(tab: BrowserTab, corner: Int) {
+  frame = tab.bounding_box(css(".lawn"))
+  (x, y) = ([0.05, 0.7][corner % 2], [0.05, 0.7][corner / 2])
+  for _ in 0..2 {
+    tab.point_at(css(".lawn"), frame.width * (0.75 - x), frame.height * (0.75 - y))
+    tab.pointer_down()
+    tab.point_at(css(".lawn"), frame.width * x, frame.height * y)
+    tab.pointer_up()
+  }
+}
+
+test "wherever the view was, a key that moves the selection or changes its notes shows that plant" {
+  set_time_limit(5m)
+  (width, height) = each((1280, 800), (320, 200), (700, 200))
+  zooms = each(0..=2)
+  tab = open_tab("/?bed=abbey-1")
+  tab.resize(width, height)
+  tab.set_frame_rate(4)
+  fill(tab, "C4", "")
+  for _ in 0..zooms { tab.click("Zoom in") }
+  wait(1s)
+
+  zoomed = scale(tab)
+  var rng = random.new(u32(width + zooms))
+  for key in ["2", "0", "ctrl+z", "ctrl+shift+z", "backspace", "w 3", "left", "down", "up"] {
+    before = selection(tab)
+    if zooms > 0 { drag_to_corner(tab, rng.below(4)) }
+    tab.hover(if rng.below(2) == 0 { "How to play" } else { css(".reminder") })
+    wait(1s)
+    for part in key.words() { tab.press(part) }
+    wait(1s)
+    expect selection(tab) != before and is_in_frame(tab, selected(tab)) and scale(tab) == zoomed
+    expect is_within(
+      tab.bounding_box(css("{plant(selected(tab))} .plot")),
+      window_of(width, height),
+    )
+  }
+}
+
+test "Enter or Space on a button that changes the selected plant brings it into the frame" {
+  set_time_limit(120s)
+  key = each("enter", "space")
+  tab = open_zoomed_in("G1")
+  for button in [css(".gene:first-of-type .choice:nth-of-type(2)"), "Undo"] {
+    before = selection(tab)
+    drag_to_corner(tab, 3)
+    wait(1s)
+    expect not is_in_frame(tab, "G1")
+    tab.press_in(button, key)
+    wait(1s)
+    expect selection(tab) != before and is_in_frame(tab, "G1") and scale(tab) == 2.0
+  }
+}
+
+test "the view stays for a digit on a plant in sight, a key that writes nothing, and a click" {
+  set_time_limit(120s)
+  tab = open_zoomed_in("C4")
+  soil = tab.bounding_box(css(".soil"))
+  tab.press("2")
+  wait(1s)
+  expect pairs_of(tab, "C4") == "Pp ??" and tab.bounding_box(css(".soil")) == soil
+
+  drag_to_corner(tab, 1)
+  wait(1s)
+  dragged = tab.bounding_box(css(".soil"))
+  for key in ["w", "4", "w"] { tab.press(key) }
+  wait(1s)
+  tab.click("Undo")
+  wait(1s)
+  expect pairs_of(tab, "C4") == "?? ??" and not is_in_frame(tab, "C4")
+  expect tab.bounding_box(css(".soil")) == dragged
 }
