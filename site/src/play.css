@@ -48,9 +48,9 @@ aside {
 
 /*
  * A small window has no room for the controls beside the garden, and too little beneath it. So they
- * follow it down the page. 371px is the height at which 54dvh, above, comes to 200px.
+ * follow it down the page. The two need 560px side by side, and 54dvh comes to 200px at 371px.
  */
-@media (width < calc(20rem + 240px)) and ((orientation: landscape) or (height < 371px)) {
+@media (width < 560px) and (orientation: landscape), (width < 371px) and (height < 371px) {
   .page { display: block; height: auto; }
   main { display: block; }
   .lawn { height: max(200px, 54dvh); border-radius: 0; }
