@@ -45,7 +45,6 @@ The brief left these open:
 - "Start over" doesn't ask first. Undo brings the notes back, but not after a reload or a visit to
   another bed.
 - A key that's held down acts once, except that the arrows, undo and redo go on.
-- The arrows move the view only when it's zoomed in, to keep the selected plant in sight.
 - Tabs on one bed share their notes, and a change in one ends the other's hint and its Undo. A
   browser has no lock on its storage, so if both save within a few milliseconds, one may be lost.
 
@@ -54,11 +53,19 @@ The brief left these open:
 These must always hold:
 
 - From 320 by 200 up, you can always see the bed and reach every control.
+- Outside a dialog, an arrow or a digit always does the same thing, and never writes on a plant
+  while leaving it outside the garden's frame.
 
 And this is how they're kept:
 
 - **The garden** is at least 240 pixels wide and 200 high. Where that leaves no room for the rest,
   the page scrolls up and down, and never sideways.
+- **The arrows and digits** play whatever you last clicked, dragged or tabbed to. While the garden
+  itself has the focus, + and - zoom it, and Shift with an arrow slides it.
+- **A key that moves the selection or changes its notes** leaves that plant in sight, at the same
+  zoom. In a bed that's zoomed in, an arrow brings it toward the middle, and any other key moves the
+  view only if some of the plant is hidden. A small window also scrolls to the plant, except after
+  Enter or Space, which would leave behind the button that was pressed.
 
 ### Trials in pencil
 

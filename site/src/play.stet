@@ -1,13 +1,16 @@
 // The screen for one bed: its drawing, and the controls beside it.
+import browser
 import icons { Icon }
+import page { Rect }
 import extra/zoomable { Zoom, Zoomable }
 import widgets/shortcuts
 import ./bed { Spot, Way }
-import ./bed_view { BedView, focus_plant, place_of }
+import ./bed_view { BedView, focus_plant, place_of, scroll_to_plant, share_of }
 import ./cards { Blooms, CountsThrough, HintCard, Problem, Solved, TrialCard }
 import ./chooser { Onward }
+import ./genes { Gene }
 import ./help { Primer }
-import ./keys
+import ./keys { Action }
 import ./levels { BedName }
 import ./picker { Picker }
 import ./progress
@@ -18,6 +21,8 @@ pub view Play(name: BedName, children: view()) {
   live game = session(name)
   var listener = shortcuts.Listener()
   var zoom = Zoom.new()
+  live selection = bed.sites_at([@game.selected], Gene.all)
+    .map(site => (site, @game.board.notes.at(site), @game.ink.notes.at(site)))
 
   fn move(way: Way) {
     @game.move(way)
@@ -25,9 +30,8 @@ pub view Play(name: BedName, children: view()) {
     if @zoom.scale > 1.0 { @zoom = turned_to(@game.selected, @zoom.scale) }
   }
 
-  fn press(key: KeyEvent) {
-    action = @listener.press(key, keys.commands()) else return
-    if key.repeat and not action.repeats() { return }
+  fn act(action: Action, is_repeat: Bool) {
+    if is_repeat and not action.repeats() { return }
     match action {
       :move(way) => move(way)
       :choose(gene, note) => @game.choose(gene, note)
@@ -40,7 +44,44 @@ pub view Play(name: BedName, children: view()) {
     }
   }
 
-  <div class="page" on.keydown={press(event)}>
+  fn press(key: KeyEvent) {
+    if @listener.press(key, keys.commands()) is some(action) { act(action, key.repeat) }
+  }
+
+  // The garden's frame would take the arrows and 0 for itself, and a toast is outside this view. So
+  // the arrows and digits are caught on their way down to whatever has the focus.
+  fn catch_key(event: KeyboardEvent) {
+    if page.exists("dialog[open]") { return }
+    follow_key(event.key)
+    action = @listener.press(key_of(event), keys.commands()) else return
+    if action is not :move(_) | :choose(_, _) { return }
+    event.prevent_default()
+    event.stop_propagation()
+    act(action, event.repeat)
+  }
+
+  // Shows the selected plant if the key that's on its way changes it, even by pressing a button.
+  // The page doesn't scroll away from such a button, which still has the focus.
+  action follow_key(key: Text) {
+    overlap if running
+
+    before = @selection
+    _ = await Window.next_frame()
+    if @selection == before { return }
+    (spot, is_zoomed) = (@game.selected, @zoom.scale > 1.0)
+    if is_zoomed and not is_framed(spot, @zoom) { @zoom = turned_to(spot, @zoom.scale) }
+    if key is "Enter" | " " { return }
+    if is_zoomed { Window.scroll_into_view("garden") } else { scroll_to_plant(spot) }
+  }
+
+  fn listen() {
+    document.on_keydown(event => catch_key(event), capture: true)
+
+    // Space presses a button as it's let go.
+    document.on_keyup(event => if event.key == " " { follow_key(event.key) })
+  }
+
+  <div class="page" on.mount={listen()} on.keydown={press(event)}>
     children()
     <main>
       <Lawn game={@game} zoom={edit @zoom}/>
@@ -58,12 +99,40 @@ pub view Play(name: BedName, children: view()) {
   </div>
 }
 
+fn key_of(event: KeyboardEvent) -> KeyEvent {
+  KeyEvent {
+    key: event.key,
+    code: event.code,
+    shift: event.shift_key,
+    ctrl: event.ctrl_key,
+    alt: event.alt_key,
+    meta: event.meta_key,
+  }
+}
+
+// Whether all of a plant is in the frame and clear of its buttons. It goes by the Zoom, since the
+// drawing may still be gliding there.
+fn is_framed(spot: Spot, zoom: Zoom) -> Bool {
+  at = place_of(spot)
+  shown = Rect {
+    x: 0.5 + (at.x - zoom.x) * zoom.scale,
+    y: 0.5 + (at.y - zoom.y) * zoom.scale,
+    width: at.width * zoom.scale,
+    height: at.height * zoom.scale,
+  }
+
+  0.0 <= shown.x <= 1.0 - shown.width
+    and 0.0 <= shown.y <= 1.0 - shown.height
+    and not shown.overlaps(share_of("#garden", ".zoomable-buttons"))
+}
+
 // Brings a plant as near to the middle of the frame as it can come while the drawing still fills
 // the frame. Zoomable draws whatever Zoom it's given, so it wouldn't stop at the edge for us.
 fn turned_to(spot: Spot, scale: F64) -> Zoom {
   at = place_of(spot)
+  (x, y) = (at.x + at.width / 2.0, at.y + at.height / 2.0)
   margin = 0.5 / scale
-  Zoom.new(scale: scale, x: at.x.clamp(margin, 1.0 - margin), y: at.y.clamp(margin, 1.0 - margin))
+  Zoom.new(scale: scale, x: x.clamp(margin, 1.0 - margin), y: y.clamp(margin, 1.0 - margin))
 }
 
 view Lawn(game: session, edit zoom: Zoom) {
@@ -72,7 +141,7 @@ view Lawn(game: session, edit zoom: Zoom) {
     if not press.touch and @zoom.scale == 1.0 { press.stop_propagation() }
   }
 
-  <div class="lawn">
+  <div id="garden" class="lawn">
     <Zoomable label="The garden" zoom={edit @zoom} fills most={3.0}>
       <div class="ground" role="presentation" on.pointerdown={keep_from_frame(event)}>
         <BedView
