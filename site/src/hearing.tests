@@ -1,6 +1,8 @@
 // What a screen reader is given. It may ignore capitals and punctuation, so these tests do too.
 import test_tabs { BrowserTab, css, open_tab }
-import ./playing { fill, plant, text_of }
+import ./notes { Note }
+import ./genes { Gene }
+import ./playing { fill, plant, suppose, text_of }
 
 with test_tabs
 
@@ -43,4 +45,84 @@ test "a hint tells a screen reader each copy in words, and prints the letters" {
   expect heard_in(tab, ".words")
     == ["A1 is weak p, weak p and must hand down a weak p.", "So B1 is strong P, weak p."]
   expect text_of(tab, ".hint p") == "A1 is pp and must hand down a p. | So B1 is Pp."
+}
+
+// The words that spell a pair, or name a copy without the right "strong" or "weak" before it.
+fn bare_letters(text: Str) -> List<Text> {
+  var found = List<Text>(), before = ""
+  for word in text.words() {
+    bare = word.bytes.filter(c => c is 'a'..='z' | 'A'..='Z' | '0'..='9' | '\'').utf8_lossy()
+    copies = bare.strip_suffix("'s") else bare
+    if not copies.is_empty() and copies.bytes.all(c => c is 'P' | 'p' | 'T' | 't') {
+      strength = if copies.bytes[0] is 'P' | 'T' { "strong" } else { "weak" }
+      if copies.size > 1 or before != strength { found.push(word) }
+    }
+
+    before = bare
+  }
+
+  found
+}
+
+expect bare_letters("A1 is “pp”, with a p, weak P (weak t) and p's that can't.")
+  == ["“pp”,", "p,", "P", "p's"]
+
+// Whatever in the page's text or labels a screen reader would be given only as letters.
+fn unspoken(tab: BrowserTab) -> List<Text> {
+  // Where text follows a picture or a hidden twin, that comes off the front.
+  hidden = tab.texts(css("[aria-hidden=true]")).sorted_by(text => -text.size)
+  mixed = tab.texts(css(":has(> [aria-hidden=true], > svg):not([aria-label], svg *, .ground)"))
+    .map(text => Text(hidden.filter_map(start => text.strip_prefix(start)).first() else text))
+
+  var found = (heard_in(tab, "body") + mixed).flat_map(text => bare_letters(text))
+  for gene in Gene.all {
+    for note in Note.all {
+      pair = note.spelled(gene)
+      if tab.count(css("[aria-label~='{pair}'], [aria-label~='{pair},']")) > 0 { found.push(pair) }
+    }
+  }
+
+  found
+}
+
+test "no gene is given as bare letters in the bed, the choices, a message, a trial or the help" {
+  set_time_limit(120s)
+  tab = open_tab(window)
+  expect unspoken(tab) == []
+  fill(tab, "B1", "PP")
+  expect tab.count(css(".problem")) == 1 and unspoken(tab) == []
+  tab.click("Undo")
+  for pair in ["P?", "Pp", "TT", "?t"] {
+    suppose(tab, "A2", pair)
+    expect tab.count(css(".trial")) == 1 and unspoken(tab) == []
+    tab.click("Drop it")
+  }
+
+  for button in ["How to play", "Keys"] { tab.click(button) }
+  expect unspoken(tab) == []
+}
+
+test "nor in any hint of a bed, or the words of Show me once they've been saved" {
+  set_time_limit(5m)
+  tab = open_tab("/?bed=cloister-203")
+  var shown = 0
+  while not tab.is_disabled("Hint") {
+    for button in ["Hint", "Tell me more"] {
+      tab.click(button)
+      expect heard_in(tab, ".hint").flat_map(text => bare_letters(text)) == []
+    }
+
+    if not tab.is_visible("Show me") {
+      tab.click("Write it in")
+      continue
+    }
+
+    tab.click("Show me")
+    tab.reload()
+    expect heard_in(tab, ".words").size > 2 and unspoken(tab) == []
+    tab.click("Rule it out")
+    shown += 1
+  }
+
+  expect shown > 0 and unspoken(tab) == []
 }
