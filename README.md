@@ -55,6 +55,7 @@ These must always hold:
 - From 320 by 200 up, you can always see the bed and reach every control.
 - Outside a dialog, an arrow or a digit always does the same thing, and never writes on a plant
   while leaving it outside the garden's frame.
+- No two different notes sound the same to a screen reader.
 
 And this is how they're kept:
 
@@ -66,6 +67,8 @@ And this is how they're kept:
   zoom. In a bed that's zoomed in, an arrow brings it toward the middle, and any other key moves the
   view only if some of the plant is hidden. A small window also scrolls to the plant, except after
   Enter or Space, which would leave behind the button that was pressed.
+- **A screen reader** is told each copy in words, as in "strong P, weak p" or "strong P, unknown",
+  wherever the page draws or prints letters.
 
 ### Trials in pencil
 
@@ -251,10 +254,10 @@ It's all in site/src, and each file begins by saying what it's for.
 | Part | Files |
 |-|-|
 | The rules, with no state or views | genes, bed, notes, clues, rules, solver, puzzle, setter, levels, board, forcing, trial, hints, filling |
-| Words and geometry | wording, explain, layout, keys |
+| Words and geometry | wording, speech, explain, layout, keys |
 | Lemmas | proofs/rules, proofs/solver, proofs/forcing, proofs/trial |
 | State | session, progress |
-| Views | app, play, bed_view, plant, pod, tag, bees, picker, cards, chooser, help |
+| Views | app, play, bed_view, plant, pod, tag, bees, picker, cards, prose, chooser, help |
 
 Links and saved notes name a bed only by its level and number. So a change to the setter that
 changes its puzzles would spoil both. pinned.tests pins some of them, and after a change to the

@@ -60,9 +60,7 @@ pub fn scroll_to_plant(spot: Spot) { Window.scroll_into_view(plant_id(spot)) }
 
 // The part of the <svg> that a plant takes up, from 0 to 1 each way. It has to be measured, since
 // the <svg> has the window's shape, and the bed takes up only the middle of it.
-pub fn place_of(spot: Spot) -> Rect {
-  share_of(".bed", "#{plant_id(spot)} .plot")
-}
+pub fn place_of(spot: Spot) -> Rect { share_of(".bed", "#{plant_id(spot)} .plot") }
 
 // Where one element is on another, in shares of that one's width and height.
 pub fn share_of(outer: Str, inner: Str) -> Rect {

@@ -8,7 +8,8 @@ test "the bed shows what its flowers give away, and nothing more" {
   expect pods_in(tab, ".bed") == "P? tt ?? ?? pp T? P? T? P? tt P? T? pp T? ?? ?? ?? ?? P? T?"
   expect tab.count(css(".flower")) == 7
   expect tab.count(css(".plant[data-color=weak][data-height=strong] .cane")) == 2
-  expect tab.is_visible(role(:button, "A1, seen short and purple, P? tt, growing"))
+  a1 = "A1, seen short and purple, color strong P, unknown, height weak t, weak t, growing"
+  expect tab.is_visible(role(:button, a1))
 }
 
 test "each count has a tag that says what it counts" {

@@ -3,6 +3,7 @@ import ./bed
 import ./board { Board }
 import ./explain
 import ./hints { Hint }
+import ./prose { Prose }
 import ./session { session }
 import ./tag { TagIcon }
 import ./trial { Ending, Trial }
@@ -44,7 +45,9 @@ pub view CountsThrough(game: session) {
 
 pub view Problem(board: Board) {
   if board.broken_rules().first() is some(rule) {
-    <p class="notice problem" role="alert">{explain.problem(rule, board.notes, board.rows())}</p>
+    <p class="notice problem" role="alert">
+      <Prose text={explain.problem(rule, board.notes, board.rows())}/>
+    </p>
   }
 }
 
@@ -56,10 +59,10 @@ pub view HintCard(hint: Hint, board: Board, on.follow, on.show, on.dismiss) {
     <div class="words" role="status">
       if @is_explained and hint is :deduction(deduction) {
         for i, paragraph in explain.argument(deduction, board.notes, board.rows()) key i {
-          <p>{paragraph}</p>
+          <p><Prose text={paragraph}/></p>
         }
       } else {
-        <p>{explain.nudge(hint, board.rows())}</p>
+        <p><Prose text={explain.nudge(hint, board.rows())}/></p>
       }
     </div>
     <div class="row">
@@ -78,10 +81,10 @@ pub view HintCard(hint: Hint, board: Board, on.follow, on.show, on.dismiss) {
 
 pub view TrialCard(trial: Trial, hint_words: [Text], on.end: Ending) {
   <section id="trial" class="notice trial" aria-label="Trial in pencil">
-    <h3 aria-live="polite">{explain.what_if(trial.supposed)}</h3>
+    <h3 aria-live="polite"><Prose text={explain.what_if(trial.supposed)}/></h3>
     if not hint_words.is_empty() {
       <div class="words">
-        for i, paragraph in hint_words key i { <p>{paragraph}</p> }
+        for i, paragraph in hint_words key i { <p><Prose text={paragraph}/></p> }
       </div>
     }
     <div class="row">
@@ -93,7 +96,7 @@ pub view TrialCard(trial: Trial, hint_words: [Text], on.end: Ending) {
     </div>
     // A hint's words have the verdict already.
     if hint_words.is_empty() {
-      <p class="verdict" role="status">{explain.verdict(trial)}</p>
+      <p class="verdict" role="status"><Prose text={explain.verdict(trial)}/></p>
     }
   </section>
 }

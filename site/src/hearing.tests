@@ -67,14 +67,26 @@ fn bare_letters(text: Str) -> List<Text> {
 expect bare_letters("A1 is “pp”, with a p, weak P (weak t) and p's that can't.")
   == ["“pp”,", "p,", "P", "p's"]
 
+// The text of each element that begins with a picture or a hidden twin, without those. It leaves
+// out the few that have pictures further on, since a picture's letters can't be told from text.
+fn heard_after_hidden(tab: BrowserTab) -> List<Text> {
+  hidden = Set.of(tab.texts(css("[aria-hidden=true]")).map(text => text.replace(" ", "")))
+  left_out = "[aria-label], svg *, .ground, figure, .offspring"
+  tab.texts(css(":has(> [aria-hidden=true], > svg):not({left_out})")).map(text => {
+    words = text.words().list()
+    var start = 0
+    loop {
+      ends = List.filled_by(words.size - start, more => start + more + 1)
+      start = ends.last_where(end => hidden.has(words[start..end].join(""))) else break
+    }
+
+    words[start..].join(" ")
+  })
+}
+
 // Whatever in the page's text or labels a screen reader would be given only as letters.
 fn unspoken(tab: BrowserTab) -> List<Text> {
-  // Where text follows a picture or a hidden twin, that comes off the front.
-  hidden = tab.texts(css("[aria-hidden=true]")).sorted_by(text => -text.size)
-  mixed = tab.texts(css(":has(> [aria-hidden=true], > svg):not([aria-label], svg *, .ground)"))
-    .map(text => Text(hidden.filter_map(start => text.strip_prefix(start)).first() else text))
-
-  var found = (heard_in(tab, "body") + mixed).flat_map(text => bare_letters(text))
+  var found = (heard_in(tab, "body") + heard_after_hidden(tab)).flat_map(text => bare_letters(text))
   for gene in Gene.all {
     for note in Note.all {
       pair = note.spelled(gene)

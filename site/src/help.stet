@@ -9,13 +9,17 @@ import ./keys
 import ./notes { Note }
 import ./plant { PlantIcon }
 import ./pod { PodIcon }
+import ./prose { Prose }
+import ./speech { pair_in_words }
 import ./tag { TagIcon }
 
 pub view Primer() {
+  hiding = "A strong copy (P, T) hides a weak one (p, t)."
+
   <ul class="primer" aria-label="The rules in brief">
     <li>
       <PodIcon gene={:color} note={:one_of_each}/>
-      "Each pair takes one copy from each parent. A strong copy (P, T) hides a weak one (p, t)."
+      <Prose text="Each pair takes one copy from each parent. {hiding}"/>
     </li>
     <li><SampleTag counted={:color} weak={3}/>"A tag counts the weak copies along its line."</li>
   </ul>
@@ -80,7 +84,8 @@ view CrossingBench() {
     <Parent label="Right parent" pair={edit @right}/>
     <div class="offspring" role="status">
       "Their offspring can be"
-      for pair in possible_offspring(@left, @right) {
+      for i, pair in possible_offspring(@left, @right) key pair {
+        if i > 0 { <span class="sr-only">"or"</span> }
         <PodIcon gene={:color} note={Note.of_pair(pair)}/>
       }
     </div>
@@ -94,7 +99,7 @@ view Parent(label: Str, edit pair: Pair) {
       note = Note.of_pair(choice)
       <button
         class="plain"
-        aria-label="{label} {note.spelled(:color)}"
+        aria-label="{label} {pair_in_words(:color, note)}"
         aria-pressed={choice == @pair}
         on.click={@pair = choice}
       >
@@ -109,11 +114,11 @@ view Tags() {
   <ul class="primer">
     <li>
       <SampleTag counted={:color} weak={3}/>
-      "There are three p's on this line. Pp has one, and pp has two."
+      <Prose text="There are three p's on this line. Pp has one, and pp has two."/>
     </li>
     <li>
       <SampleTag counted={:both} weak={5}/>
-      "In larger beds: the p's and the t's together come to five."
+      <Prose text="In larger beds: the p's and the t's together come to five."/>
     </li>
   </ul>
   <p>
@@ -153,7 +158,7 @@ view Trials() {
   <ul class="primer">
     <li>
       <PodIcon gene={:color} note={:one_of_each} ink={:one_strong}/>
-      "Ink is round, and pencil is square. Here the P is in ink, and the p in pencil."
+      <Prose text="Ink is round, and pencil is square. Here the P is in ink, and the p in pencil."/>
     </li>
   </ul>
   <p>
@@ -163,8 +168,8 @@ view Trials() {
   <p>
     "You can rule it out once a rule is broken by copies that are forced. A copy is forced if one "
     "family or one tag leaves no other choice, given your ink, the supposition and the other "
-    "forced copies that you've penciled. No note says “PP or pp”, so Pp or Tt can't be ruled out "
-    "of a wholly open pair."
+    "forced copies that you've penciled. "
+    <Prose text="No note says “PP or pp”, so Pp or Tt can't be ruled out of a wholly open pair."/>
   </p>
   <p>"There are no hints during a trial, but a “what if?” hint can open one with “Show me”."</p>
 }

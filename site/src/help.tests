@@ -7,10 +7,10 @@ test "the crossing bench shows every offspring that's possible" {
   tab = open_tab("/")
   tab.click("How to play")
   expect pods_in(tab, ".offspring") == "Pp pp"
-  tab.click("Right parent Pp")
+  tab.click("Right parent strong P, weak p")
   expect pods_in(tab, ".offspring") == "PP Pp pp"
-  tab.click("Left parent pp")
-  tab.click("Right parent PP")
+  tab.click("Left parent weak p, weak p")
+  tab.click("Right parent strong P, strong P")
   expect pods_in(tab, ".offspring") == "Pp"
 }
 

@@ -2,7 +2,7 @@
 import random
 import test_tabs { BrowserTab, css, open_tab, role }
 import ./keys
-import ./playing { fill, pairs_of, plant, pods_in, suppose, text_of }
+import ./playing { choose, fill, pairs_of, plant, pods_in, suppose, text_of }
 
 with test_tabs
 
@@ -106,7 +106,7 @@ test "the supposition, each change of pencil and each ending is one step of Undo
   suppose(tab, "A2", "P?")
   screens.push(pods_in(tab, ".bed") + heading(tab))
   for button in ["Pp", "Pp", "tt", each("Drop it", "Keep it")] {
-    tab.click(role(:button, button))
+    if button.size == 2 { choose(tab, button) } else { tab.click(button) }
     screens.push(pods_in(tab, ".bed") + heading(tab))
   }
 
@@ -152,13 +152,15 @@ test "each penciled copy is square, and no other, and a screen reader is told of
   expect pods_in(tab, ".bed") == "pp T? Pp tt Pp T? P? T? P? tt P? T?"
   expect penciled(tab) == "Pp tt Pp" and tab.count(css(".bed .pencil circle")) == 0
   expect tab.attribute(css(plant("A3")), "aria-label")
-    == "A3, seen tall and purple, Pp (in pencil, over P? in ink) T?, growing"
+    == "A3, seen tall and purple, color strong P, weak p (in pencil, over strong P, unknown in ink), "
+      + "height strong T, unknown, growing"
   expect tab.count(role(:group, "Color, in pencil")) == 1
   expect tab.texts(css(".choice[aria-pressed=true] .pencil")) == ["P", "t", "t"]
 
   tab.click("Keep it")
   expect tab.count(css(".pea rect, .penciled")) == 0 and tab.count(role(:group, "Color")) == 1
-  expect tab.attribute(css(plant("A3")), "aria-label") == "A3, seen tall and purple, Pp T?, growing"
+  expect tab.attribute(css(plant("A3")), "aria-label")
+    == "A3, seen tall and purple, color strong P, weak p, height strong T, unknown, growing"
 }
 
 test "whatever keys are pressed in a trial, Drop it leaves the bed and its save as they were" {

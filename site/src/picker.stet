@@ -1,9 +1,11 @@
 // The card for the selected plant, where its pairs are chosen.
 import ./bed { Site }
-import ./genes { Gene }
+import ./genes { Allele, Gene }
 import ./keys { choice_keys, choices }
 import ./pod { PodIcon }
+import ./prose { Prose }
 import ./session { session }
+import ./speech { pair_in_words }
 import ./wording
 
 pub view Picker(game: session) {
@@ -23,10 +25,7 @@ pub view Picker(game: session) {
       <div class="gene" role="group" aria-label="{wording.capitalized(gene.name)}{@pen}">
         <h3>
           {wording.capitalized(gene.name)}
-          <small>
-            " {gene.letter(:strong)} {gene.look_name(:strong)}"
-            " hides {gene.letter(:weak)} {gene.look_name(:weak)}"
-          </small>
+          <small>" " <Prose text="{looks(gene, :strong)} hides {looks(gene, :weak)}"/></small>
         </h3>
         for i, note in choices key i {
           site = Site { spot: @spot, gene }
@@ -35,7 +34,7 @@ pub view Picker(game: session) {
           <button
             class="plain choice"
             class.half={not note.is_settled()}
-            aria-label={note.spelled(gene)}
+            aria-label={pair_in_words(gene, note)}
             aria-pressed={game.board.notes.at(site) == note}
             disabled={not game.can_choose(site, note)}
             on.click={game.choose(gene, note)}
@@ -48,3 +47,5 @@ pub view Picker(game: session) {
     }
   </section>
 }
+
+fn looks(gene: Gene, allele: Allele) -> Text { "{gene.letter(allele)} {gene.look_name(allele)}" }

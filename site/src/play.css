@@ -1,4 +1,4 @@
-/* The garden is never less than 240 by 200. If the window is too short for that, the page scrolls. */
+/* The garden is never less than 240 by 200. In a window too short for that, the page scrolls. */
 .page { display: grid; grid-template: auto minmax(200px, 1fr) / minmax(0, 1fr); height: 100dvh; }
 main { display: grid; grid-template: minmax(0, 1fr) / minmax(0, 1fr) 24rem; }
 

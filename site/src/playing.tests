@@ -7,7 +7,18 @@ pub fn plant(name: Str) -> Text { "#plant-{Int(name[0]) - Int('A')}-{Int(name[1]
 // Selects a plant, and presses the button for each of the pairs, as in "Pp TT".
 pub fn fill(tab: BrowserTab, name: Str, pairs: Str) {
   tab.click(css(plant(name)))
-  for pair in pairs.words() { tab.click(role(:button, pair)) }
+  for pair in pairs.words() { choose(tab, pair) }
+}
+
+// Finds the button by the name that a screen reader is given, as in "strong P, unknown".
+pub fn choose(tab: BrowserTab, pair: Str) {
+  copies = pair.bytes.map(letter => match letter {
+    'P' | 'T' => "strong {Char(letter)}"
+    'p' | 't' => "weak {Char(letter)}"
+    else => "unknown"
+  })
+
+  tab.click(role(:button, copies.join(", ")))
 }
 
 // Begins a trial with one note, as in "Pp".
@@ -47,7 +58,13 @@ pub fn pods_in(tab: BrowserTab, selector: Str, pod: Str = ".pod") -> Text {
   tab.texts(css("{selector} {pod}")).map(text => text.replace(" ", "")).join(" ")
 }
 
-pub fn text_of(tab: BrowserTab, selector: Str) -> Text { tab.texts(css(selector)).join(" | ") }
+// The text that's drawn, without the words that follow it for a screen reader alone.
+pub fn text_of(tab: BrowserTab, selector: Str) -> Text {
+  spoken = tab.texts(css(":is({selector}) .spoken"))
+  tab.texts(css(selector))
+    .map(text => Text((spoken.filter_map(end => text.strip_suffix(end)).first() else text).trim()))
+    .join(" | ")
+}
 
 pub fn selected(tab: BrowserTab) -> Text { text_of(tab, ".planting[aria-pressed=true] .name") }
 

@@ -2,6 +2,7 @@
 // pale. Ink is round, and pencil is square, on a slip of paper.
 import ./genes { Allele, Gene }
 import ./notes { Note }
+import ./speech { pair_in_words }
 
 // Whatever `note` adds to `ink` is in pencil.
 pub view Pod(gene: Gene, note: Note, ink: Note) {
@@ -25,9 +26,11 @@ fn right_copy(note: Note) -> Allele? {
   if note.weak > 0 { :weak } else if note.strong == 2 { :strong } else { none }
 }
 
+// A screen reader gets the label of whatever the pea is part of, and not its bare letter.
 pub view Pea(gene: Gene, allele: Allele?, x: Int, is_pencil: Bool = false) {
   <g
     class="pea"
+    aria-hidden="true"
     class.pencil={is_pencil}
     data-gene={gene.name}
     data-copy={allele?.name}
@@ -42,7 +45,7 @@ pub view Pea(gene: Gene, allele: Allele?, x: Int, is_pencil: Bool = false) {
 
 // A pod by itself, for a button or a line of text. With no `ink`, it's all in ink.
 pub view PodIcon(gene: Gene, note: Note, ink: Note? = none) {
-  <svg class="pod-icon" viewBox="-28 -15 56 30" role="img" aria-label={note.spelled(gene)}>
+  <svg class="pod-icon" viewBox="-28 -15 56 30" role="img" aria-label={pair_in_words(gene, note)}>
     <Pod gene={gene} note={note} ink={ink else note}/>
   </svg>
 }

@@ -3,6 +3,7 @@ import ./bed { Line, Site, Spot }
 import ./board { Board }
 import ./clues { Count, Counted }
 import ./genes { Gene }
+import ./speech { pair_in_words }
 
 // Rows have letters and places have numbers, so the first founder is A1.
 pub fn plant_name(spot: Spot) -> Text { "{row_letter(spot.row)}{spot.place + 1}" }
@@ -37,11 +38,11 @@ pub fn sighting(board: Board, spot: Spot) -> Text {
 pub fn plant_label(board: Board, ink: Board, spot: Spot) -> Text {
   pairs = Gene.all.map(gene => {
     (note, inked) = (board.notes.at(Site { spot, gene }), ink.notes.at(Site { spot, gene }))
-    pencil = if note == inked { "" } else { " (in pencil, over {inked.spelled(gene)} in ink)" }
-    note.spelled(gene) + pencil
+    pair = "{gene.name} {pair_in_words(gene, note)}"
+    if note == inked { pair } else { "{pair} (in pencil, over {pair_in_words(gene, inked)} in ink)" }
   })
 
-  "{plant_name(spot)}, {sighting(board, spot)}, {pairs.join(" ")}, {board.growth(spot).name}"
+  "{plant_name(spot)}, {sighting(board, spot)}, {pairs.join(", ")}, {board.growth(spot).name}"
 }
 
 pub fn capitalized(text: Str) -> Text {
