@@ -103,17 +103,22 @@ test "plants bloom or wilt, and tags are met or broken, by the notes alone" {
 
       blooms = plants.count(((row, place)) => expected_growth(pods, row, place) == "blooming")
       expect text_of(tab, ".blooms") == "{blooms} of {plants.size} in bloom"
+      var is_broken = plants.any(((row, place)) => expected_growth(pods, row, place) == "wilted")
       for count in board.puzzle.clues.counts {
         standing = expected_standing(pods, count, level.rows)
         expect standing_of(tab, count, level.rows) == standing
         seen.add(standing)
+        if standing == "broken" { is_broken = true }
       }
 
+      expect text_of(tab, ".alarm") == if is_broken { "A rule is broken" } else { "" }
+      seen.add(if is_broken { "warned" } else { "unwarned" })
       tab.close()
     }
   }
 
-  expect seen == Set.of(["growing", "blooming", "wilted", "open", "met", "broken"])
+  expect seen
+    == Set.of(["growing", "blooming", "wilted", "open", "met", "broken", "warned", "unwarned"])
 }
 
 fn standing_of(tab: BrowserTab, count: Count, rows: bed.Rows) -> Text? {

@@ -1,6 +1,6 @@
 // The words "A rule is broken", beside the count of blooms.
 import test_tabs { BrowserTab, css, open_tab }
-import ./playing { fill, fill_all, suppose, text_of }
+import ./playing { choose, fill, fill_all, suppose, text_of }
 import ./sight { is_within, open_phone, window_of }
 
 with test_tabs
@@ -43,4 +43,37 @@ test "pencil or ink that breaks a rule is warned of, and a wrong note that break
   tab.click("Undo")
   fill(tab, "A1", "Tt")
   expect not warns(tab)
+}
+
+test "in any window, a choice that breaks a rule brings the warning into sight, and moves nothing" {
+  set_time_limit(5m)
+  (width, height) = each(
+    (320, 200),
+    (412, 380),
+    (320, 400),
+    (375, 553),
+    (560, 200),
+    (780, 390),
+    (900, 220),
+    (1280, 800),
+  )
+  tab = open_tab(window)
+  tab.resize(width, height)
+  tab.set_frame_rate(4)
+  fill(tab, "A2", "")
+  if each(false, true) { suppose(tab, "A2", "?p") }
+
+  tab.hover(css(".gene:last-child .choice:first-of-type"))
+  choices = tab.bounding_boxes(css(".choice"))
+  choose(tab, "TT")
+  expect warns(tab) and tab.bounding_boxes(css(".choice")) == choices
+  (count, alarm) = (tab.bounding_box(css(".blooms span")), tab.bounding_box(css(".alarm")))
+  for box in [count, alarm] {
+    expect is_within(box, tab.bounding_box(css("aside")))
+      and is_within(box, window_of(width, height))
+  }
+
+  expect not count.overlaps(alarm) and not tab.overflows_horizontally(css("html, aside"))
+  choose(tab, "TT")
+  expect not warns(tab) and tab.bounding_boxes(css(".choice")) == choices
 }
