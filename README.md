@@ -39,8 +39,8 @@ The brief left these open:
 - What a flower shows is written in for you, and can't be changed.
 - A plant blooms when both its pairs are filled in, **right or wrong**, so that blooms can't be used
   to try out guesses. It wilts instead if its parents couldn't have borne it, and a tag turns red if
-  its count can't be met. So a bed can read "10 of 10 in bloom" beside a red tag. Only a hint looks
-  at the answer.
+  its count can't be met. So a bed can read "10 of 10 in bloom" beside a red tag and "A rule is
+  broken". Only a hint looks at the answer.
 - A solved bed takes no more notes until you undo or start over, and stays counted as solved.
 - "Start over" doesn't ask first. Undo brings the notes back, but not after a reload or a visit to
   another bed.
@@ -69,6 +69,9 @@ And this is how they're kept:
   Enter or Space, which would leave behind the button that was pressed.
 - **A screen reader** is told each copy in words, as in "strong P, weak p" or "strong P, unknown",
   wherever the page draws or prints letters.
+- **"A rule is broken"** shows beside the count of blooms whenever ink or pencil breaks one, and the
+  choices don't move for it. A wrong note that breaks no rule gets no warning. That line then stays
+  in sight as the controls scroll, except over the words of "Show me", which need the room.
 
 ### Trials in pencil
 

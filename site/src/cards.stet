@@ -11,11 +11,15 @@ import ./wording
 
 pub view Blooms(board: Board) {
   live plants = bed.spots(board.rows()).size
+  live is_broken = not board.broken_rules().is_empty()
 
-  <label class="blooms">
-    <span>"{board.blooms()} of {@plants} in bloom"</span>
-    <progress max={@plants} value={board.blooms()}></progress>
-  </label>
+  <div class="standing" class.broken={@is_broken}>
+    <label class="blooms">
+      <span>"{board.blooms()} of {@plants} in bloom"</span>
+      <progress max={@plants} value={board.blooms()}></progress>
+    </label>
+    if @is_broken { <strong class="alarm">"A rule is broken"</strong> }
+  </div>
 }
 
 // The counts that take in the selected plant. The list takes the focus from a button that has gone.

@@ -3,11 +3,19 @@
 main { display: grid; grid-template: minmax(0, 1fr) / minmax(0, 1fr) 24rem; }
 
 aside {
+  --choices: 21.5rem;
   display: flex;
   flex-direction: column;
   gap: 1rem;
   padding: 0.25rem 1.25rem 1.25rem;
   overflow-y: auto;
+}
+
+/* A message can bring a scrollbar. That goes in the padding, so that the choices don't move. */
+aside > :global(.picker) { margin-inline-end: calc(100% - var(--choices)); }
+
+@media (max-width: 56rem) {
+  aside { scrollbar-width: thin; }
 }
 
 .lawn {
@@ -38,12 +46,12 @@ aside {
 @media (max-width: 56rem) and (orientation: portrait) {
   main { grid-template: auto minmax(3.5rem, 1fr) / minmax(0, 1fr); }
   .lawn { height: min(106vw, 54dvh); border-radius: 0; }
-  aside { gap: 0.6rem; padding: 0.6rem 0.75rem 1rem; }
+  aside { --choices: calc(100vw - 1.5rem); gap: 0.6rem; padding: 0.6rem 0.75rem 1rem; }
 }
 
 @media (max-width: 56rem) and (orientation: landscape) {
   main { grid-template-columns: minmax(240px, 1fr) minmax(0, 20rem); }
-  aside { gap: 0.6rem; padding-inline: 0.75rem; }
+  aside { --choices: min(18.5rem, 100% + 0.75rem); gap: 0.6rem; padding-inline: 0.75rem; }
 }
 
 /*
@@ -54,5 +62,5 @@ aside {
   .page { display: block; height: auto; }
   main { display: block; }
   .lawn { height: max(200px, 54dvh); border-radius: 0; }
-  aside { padding: 0.6rem 0.75rem 1rem; overflow-y: visible; }
+  aside { --choices: 100%; padding: 0.6rem 0.75rem 1rem; overflow-y: visible; }
 }
