@@ -72,6 +72,8 @@ And this is how they're kept:
 - **"A rule is broken"** shows beside the count of blooms whenever ink or pencil breaks one, and the
   choices don't move for it. A wrong note that breaks no rule gets no warning. That line then stays
   in sight as the controls scroll, except over the words of "Show me", which need the room.
+- **A hint's words** open with their first line in sight, and so do those of "Show me". Their end
+  and their buttons may be a scroll down, though a button still takes the focus.
 
 ### Trials in pencil
 

@@ -61,7 +61,9 @@
 .hint { border-color: #2a8fb8; background: light-dark(#e4f4fa, #17323d); }
 .trial { border-style: dashed; border-color: var(--muted-foreground); background: var(--card); }
 .trial h3 { font-size: 1.1rem; }
-.words { display: grid; gap: 0.4rem; }
+.words { position: relative; display: grid; gap: 0.4rem; }
+.first-line { position: absolute; top: 0; width: 1px; height: 1lh; scroll-margin-top: 0.6rem; }
+.trial .first-line { scroll-margin-top: 2rem; }
 .notice p { margin: 0; }
 
 /*

@@ -55,12 +55,25 @@ pub view Problem(board: Board) {
   }
 }
 
+// Scrolls back to the start of a card's words, after the focus has gone to a button at their end.
+pub fn show_first_line() { Window.scroll_into_view("first-line") }
+
+// The words themselves won't do as a mark, since they may be taller than their panel.
+view FirstLine() { <span id="first-line" class="first-line"></span> }
+
 // A hint first says where to look, and gives the reasoning only when it's asked to.
 pub view HintCard(hint: Hint, board: Board, on.follow, on.show, on.dismiss) {
   var is_explained = false
 
+  task open_at_the_start {
+    restart on @is_explained
+
+    show_first_line()
+  }
+
   <section class="notice hint" aria-label="Hint">
     <div class="words" role="status">
+      <FirstLine/>
       if @is_explained and hint is :deduction(deduction) {
         for i, paragraph in explain.argument(deduction, board.notes, board.rows()) key i {
           <p><Prose text={paragraph}/></p>
@@ -88,6 +101,7 @@ pub view TrialCard(trial: Trial, hint_words: [Text], on.end: Ending) {
     <h3 aria-live="polite"><Prose text={explain.what_if(trial.supposed)}/></h3>
     if not hint_words.is_empty() {
       <div class="words">
+        <FirstLine/>
         for i, paragraph in hint_words key i { <p><Prose text={paragraph}/></p> }
       </div>
     }

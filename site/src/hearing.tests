@@ -42,7 +42,7 @@ test "a plant's ten choices sound different, and so does the plant with each of 
 test "a hint tells a screen reader each copy in words, and prints the letters" {
   tab = open_tab(window)
   for button in ["Hint", "Tell me more"] { tab.click(button) }
-  expect heard_in(tab, ".words")
+  expect heard_in(tab, ".words p")
     == ["A1 is weak p, weak p and must hand down a weak p.", "So B1 is strong P, weak p."]
   expect text_of(tab, ".hint p") == "A1 is pp and must hand down a p. | So B1 is Pp."
 }

@@ -6,7 +6,7 @@ import extra/zoomable { Zoom, Zoomable }
 import widgets/shortcuts
 import ./bed { Spot, Way }
 import ./bed_view { BedView, focus_plant, place_of, scroll_to_plant, share_of }
-import ./cards { Blooms, CountsThrough, HintCard, Problem, Solved, TrialCard }
+import ./cards { Blooms, CountsThrough, HintCard, Problem, Solved, TrialCard, show_first_line }
 import ./chooser { Onward }
 import ./genes { Gene }
 import ./help { Primer }
@@ -219,6 +219,7 @@ view Advice(game: session) {
         game.show_hint()
         Window.scroll_into_view("trial")
         Window.focus("rule-out")
+        show_first_line()
       }
       on.dismiss={
         game.dismiss_hint()
