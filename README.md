@@ -148,6 +148,15 @@ The ticket for it left these open:
   largest beds, and the page would then say that it can't save.
 - Two beds may be the same puzzle. The 9,999 window boxes are 9,386 different puzzles, with no
   repeat in the first 100.
+- A double click on a choice writes it and rubs it out again, so it seems to do nothing.
+- On a phone held sideways, "Start over" can appear just where "Keep it" was, when that solves the
+  bed. A late second tap then clears the bed, and only Undo brings it back.
+- "Rub it out" takes the right half of a wrong pair too.
+- "Zoom in" and hints don't bring their plant into sight, and nor does a click on a choice.
+- On a short phone, "Show me" scrolls the choices out of sight, and the full sentence about a broken
+  rule may be a scroll down. If you've scrolled to the very end, the controls slide back when that
+  sentence goes.
+- H and W do nothing on a keyboard layout without those letters, such as Russian. Their buttons do.
 
 ## What's proved
 
@@ -217,6 +226,11 @@ counting as clues.stet states them, and don't promise that a calculation finishe
 - Outside a trial, a line can be filled exactly when it has open copies, and its count needs them
   all to be strong, or all to be weak.
 
+**Words for a screen reader** (speech.stet)
+
+- No two notes of a gene are put into the same words, even with capitals ignored. That the page
+  gives a screen reader those words is only tested.
+
 **The answer stays hidden** (app.stet, package.stet). The compiler checks that nothing on the page
 but a hint reads the answer out of a puzzle, that only the setter and hints run the solver, and that
 only session.stet asks for a hint. That doesn't cover setter.stet and puzzle.stet, which make and
@@ -249,6 +263,13 @@ and "Fill the rest" work.
 - That the page draws what the rules say. For four beds of each level, with right and wrong notes,
   every pod, bloom and tag is read back and compared with a plain model that never sees the answer.
   Each tag is also tested to point through its own plants, and no others.
+- That the garden has room and the controls can be reached, in 80 windows from 320 by 200 up.
+- That the arrows and digits play from each stop of Tab and after a click or a drag, and that a key
+  which changes the selected plant shows it.
+- That no text or label gives a gene as bare letters, and that the ten choices sound different. The
+  tests read what a screen reader is given, and no real one has been tried.
+- That "A rule is broken" shows exactly when the plain model has a wilted plant or a broken tag. In
+  eight windows each, that it's in sight and moves no choice, and that a hint opens at its start.
 - The rest of what's drawn or clicked: the totals, the look of pencil, the keys, undo, saving, two
   tabs at once, zooming, and the layout on a phone.
 
@@ -271,4 +292,5 @@ setter, the solver or the toolchain, run `slow/every_bed.sh`, which takes a few 
 The page uses Stet's look, dialog, toasts, tooltips, shortcuts, icons, extra/undo and
 extra/zoomable. It leaves out widgets/tabs and widgets/menus for choosing a level, since each bed is
 a link and the seed packets need more room than a menu has. It also leaves out widgets/floating for
-the picker, which would cover the very relatives that you're reasoning from.
+the picker, which would cover the very relatives that you're reasoning from. extra/zoomable keeps
+the arrows and 0 for itself, so play.stet catches them first, by the browser's own API.
