@@ -51,7 +51,8 @@ pub view Play(name: BedName, children: view()) {
   // The garden's frame would take the arrows and 0 for itself, and a toast is outside this view. So
   // the arrows and digits are caught on their way down to whatever has the focus.
   fn catch_key(event: KeyboardEvent) {
-    if page.exists("dialog[open]") { return }
+    // When nothing has the focus, Stet sends the page a copy of the key, which may have come first.
+    if event.default_prevented or page.exists("dialog[open]") { return }
     follow_key(event.key)
     action = @listener.press(key_of(event), keys.commands()) else return
     if action is not :move(_) | :choose(_, _) { return }

@@ -97,6 +97,24 @@ test "each arrow and digit plays while the garden has the focus, where + and - s
   expect scale(focused) == zoomed
 }
 
+test "a key acts once after a click on plain text, or on a button that's then gone or disabled" {
+  set_time_limit(120s)
+
+  // The link names no bed, so there's a toast to dismiss.
+  tab = open_tab("/?bed=moon-1")
+  fill(tab, "A2", "TT")
+  ways: List<List<Text>> = [
+    [css("h1")],
+    ["Undo"],
+    ["Dismiss"],
+    ["Hint", "Close"],
+    ["How to play", "Back to the garden"],
+  ]
+  for target in each(ways) { tab.click(target) }
+  for key in ["2", "right"] { tab.press(key) }
+  expect pairs_of(tab, "A2").starts_with("Pp") and selected(tab) == "A3" and scale(tab) == 1.0
+}
+
 fn selection(tab: BrowserTab) -> (Text, Text) { (selected(tab), pairs_of(tab, selected(tab))) }
 
 // Drags the bed a long way toward a corner of its frame. They're numbered in reading order.
