@@ -39,7 +39,11 @@ pub fn plant_label(board: Board, ink: Board, spot: Spot) -> Text {
   pairs = Gene.all.map(gene => {
     (note, inked) = (board.notes.at(Site { spot, gene }), ink.notes.at(Site { spot, gene }))
     pair = "{gene.name} {pair_in_words(gene, note)}"
-    if note == inked { pair } else { "{pair} (in pencil, over {pair_in_words(gene, inked)} in ink)" }
+    if note == inked {
+      pair
+    } else {
+      "{pair} (in pencil, over {pair_in_words(gene, inked)} in ink)"
+    }
   })
 
   "{plant_name(spot)}, {sighting(board, spot)}, {pairs.join(", ")}, {board.growth(spot).name}"
