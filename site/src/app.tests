@@ -1,5 +1,7 @@
 import test_tabs { css, open_tab, role }
-import ./playing { cottage_answer, fill, fill_all, pairs_of, text_of }
+import ./test_helpers/beds { cottage_answer }
+import ./test_helpers/shown { pairs_of, text_of }
+import ./test_helpers/steps { fill, fill_all }
 
 with test_tabs
 

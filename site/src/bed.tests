@@ -1,4 +1,4 @@
-import ./plain
+import ./test_helpers/plain
 
 fn pairs_of(places: [Spot]) -> List<(Int, Int)> { places.map(spot => (spot.row, spot.place)) }
 

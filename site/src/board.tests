@@ -1,4 +1,4 @@
-import ./sketch { site_at, small_puzzle, spelled }
+import ./test_helpers/sketch { site_at, small_puzzle, spelled }
 
 fn filled_in() -> Board {
   var board = Board(small_puzzle())

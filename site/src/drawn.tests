@@ -7,10 +7,10 @@ import ./board { Board }
 import ./clues { Count }
 import ./levels { BedName, Level, Number }
 import ./notes { Note }
-import ./plain
-import ./playing { pods_in, text_of }
 import ./setter
-import ./sketch
+import ./test_helpers/plain
+import ./test_helpers/shown { pods_in, text_of }
+import ./test_helpers/sketch
 import ./wording
 
 with test_tabs

@@ -1,5 +1,5 @@
 import ./clues { Clues }
-import ./sketch { color_sites, count_of, family, noted, site_at, top_row }
+import ./test_helpers/sketch { color_sites, count_of, family, noted, site_at, top_row }
 
 fn problem_with(rule: Rule, text: Str) -> Text { problem(rule, noted(rule.sites(), text), 3) }
 

@@ -3,9 +3,9 @@
 import random
 import ./bed
 import ./levels { BedName, Level }
-import ./plain
 import ./setter
-import ./sketch { color_sites, count_of, noted, spelled }
+import ./test_helpers/plain
+import ./test_helpers/sketch { color_sites, count_of, noted, spelled }
 
 fn rest_of_row(pairs: Str, weak: Size) -> Allele? {
   rest_of(Tally(count_of(:across, 0, :color, weak), 3), noted(color_sites(3), pairs))

@@ -4,9 +4,10 @@ import ./bed
 import ./board { Board }
 import ./levels { BedName }
 import ./notes { Note }
-import ./playing { fill, fill_all, fill_rest, pairs_of, plant, pods_in, red_line, suppose, text_of }
 import ./setter
-import ./sketch
+import ./test_helpers/shown { pairs_of, plant, pods_in, red_line, text_of }
+import ./test_helpers/sketch
+import ./test_helpers/steps { fill, fill_all, fill_rest, suppose }
 import ./wording
 
 with test_tabs

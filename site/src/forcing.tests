@@ -6,9 +6,9 @@ import ./board { Board }
 import ./clues { Clues }
 import ./hints { hint_for }
 import ./levels { BedName, Level }
-import ./plain
 import ./setter
-import ./sketch { family, noted, spelled }
+import ./test_helpers/plain
+import ./test_helpers/sketch { family, noted, spelled }
 import ./trial { Trial, can_suppose }
 
 test "a parent's copy is forced even if what the other parent hands down isn't penciled" {

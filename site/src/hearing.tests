@@ -1,8 +1,9 @@
 // What a screen reader is given. It may ignore capitals and punctuation, so these tests do too.
 import test_tabs { BrowserTab, css, open_tab }
-import ./notes { Note }
 import ./genes { Gene }
-import ./playing { fill, plant, suppose, text_of }
+import ./notes { Note }
+import ./test_helpers/shown { plant, text_of }
+import ./test_helpers/steps { fill, suppose }
 
 with test_tabs
 

@@ -1,5 +1,7 @@
 import test_tabs { css, open_tab }
-import ./playing { cottage_answer, fill_all, pairs_of, pods_in }
+import ./test_helpers/beds { cottage_answer }
+import ./test_helpers/shown { pairs_of, pods_in }
+import ./test_helpers/steps { fill_all }
 
 with test_tabs
 

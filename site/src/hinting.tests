@@ -1,6 +1,7 @@
 import test_tabs { css, open_tab, wait }
 import ./keys
-import ./playing { explain_what_if, fill, pairs_of, pods_in, red_line, text_of }
+import ./test_helpers/shown { pairs_of, pods_in, red_line, text_of }
+import ./test_helpers/steps { explain_what_if, fill }
 
 with test_tabs
 

@@ -3,7 +3,7 @@ import ./explain
 import ./levels { BedName, Level, Number }
 import ./notes { Note }
 import ./setter
-import ./sketch { site_at, small_puzzle }
+import ./test_helpers/sketch { site_at, small_puzzle }
 import ./wording
 
 test "a wrong note is pointed out, even if it breaks no rule yet" {

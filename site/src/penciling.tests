@@ -2,7 +2,8 @@
 import random
 import test_tabs { BrowserTab, css, open_tab, role }
 import ./keys
-import ./playing { choose, fill, pairs_of, plant, pods_in, suppose, text_of }
+import ./test_helpers/shown { pairs_of, plant, pods_in, text_of }
+import ./test_helpers/steps { choose, fill, suppose }
 
 with test_tabs
 

@@ -9,9 +9,9 @@ import ./clues { Flower }
 import ./genes { Gene }
 import ./levels { BedName, Level, Number }
 import ./notes { Note }
-import ./playing { plant }
 import ./puzzle { Puzzle }
 import ./setter
+import ./test_helpers/shown { plant }
 import ./wording
 
 fn name_of(spot: Spot) -> Text { "{"ABCDEFG"[spot.row..spot.row + 1]}{spot.place + 1}" }

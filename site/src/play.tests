@@ -1,6 +1,8 @@
 import test_tabs { BrowserTab, css, open_tab }
 import ./keys
-import ./playing { cottage_answer, fill, fill_all, pairs_of, plant, pods_in, text_of }
+import ./test_helpers/beds { cottage_answer }
+import ./test_helpers/shown { pairs_of, plant, pods_in, text_of }
+import ./test_helpers/steps { fill, fill_all }
 
 with test_tabs
 

@@ -1,7 +1,8 @@
 // Where a hint's words open, in a window that's too short for all of them.
 import test_tabs { BoundingBox, BrowserTab, css, wait }
-import ./playing { explain_what_if, fill, follow_hints, pairs_of, text_of }
-import ./sight { is_within, open_phone, window_of }
+import ./test_helpers/geometry { is_within, open_phone, window_of }
+import ./test_helpers/shown { pairs_of, text_of }
+import ./test_helpers/steps { explain_what_if, fill, follow_hints }
 
 with test_tabs
 

@@ -1,5 +1,5 @@
-import ./plain
-import ./sketch { family, noted, spelled, top_row }
+import ./test_helpers/plain
+import ./test_helpers/sketch { family, noted, spelled, top_row }
 
 // The notes on a rule's sites after it's been used once, or "broken".
 fn after(rule: Rule, text: Str) -> Text {

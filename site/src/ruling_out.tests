@@ -4,8 +4,9 @@ import ./bed
 import ./board { Board }
 import ./levels { BedName }
 import ./notes { Note }
-import ./playing { fill, follow_hints, pairs_of, pods_in, red_line, suppose, text_of }
 import ./setter
+import ./test_helpers/shown { pairs_of, pods_in, red_line, text_of }
+import ./test_helpers/steps { fill, follow_hints, suppose }
 import ./wording
 
 with test_tabs

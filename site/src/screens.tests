@@ -1,9 +1,10 @@
 // These need a real layout, so they run in Chromium.
 import test_tabs { BrowserTab, css, open_tab, wait }
 import ./levels { Level }
-import ./plain
-import ./playing { explain_what_if, fill, fill_all, pairs_of, plant, selected, suppose }
-import ./sight { bottom, holds_whole_bed, is_within, open_phone }
+import ./test_helpers/geometry { bottom, holds_whole_bed, is_within, open_phone }
+import ./test_helpers/plain
+import ./test_helpers/shown { pairs_of, plant, selected }
+import ./test_helpers/steps { explain_what_if, fill, fill_all, suppose }
 
 with test_tabs
 

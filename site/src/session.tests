@@ -1,5 +1,6 @@
 import test_tabs { BrowserTab, open_tab }
-import ./playing { fill, fill_rest, pairs_of, suppose }
+import ./test_helpers/shown { pairs_of }
+import ./test_helpers/steps { fill, fill_rest, suppose }
 
 with test_tabs
 

@@ -1,6 +1,6 @@
 import ./levels { Number }
-import ./plain
-import ./sketch { count_of, site_at }
+import ./test_helpers/plain
+import ./test_helpers/sketch { count_of, site_at }
 
 test "every level's beds are as it describes them" {
   for level in Level.all {

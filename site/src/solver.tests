@@ -1,6 +1,6 @@
 import ./clues { Clues, Count }
 import ./rules { rules_of }
-import ./sketch { color_sites, count_of, noted, site_at, spelled }
+import ./test_helpers/sketch { color_sites, count_of, noted, site_at, spelled }
 
 // The color pairs of a bed of three rows, in reading order, once the solver has done what it can.
 fn solved(text: Str, counts: List<Count>, reasoning: Reasoning) -> Text {

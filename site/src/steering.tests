@@ -2,8 +2,9 @@
 import random
 import test_tabs { BrowserTab, css, open_tab, role, wait }
 import ./keys
-import ./playing { fill, pairs_of, plant, selected }
-import ./sight { is_within, window_of }
+import ./test_helpers/geometry { is_within, window_of }
+import ./test_helpers/shown { pairs_of, plant, selected }
+import ./test_helpers/steps { choose, fill }
 
 with test_tabs
 

@@ -1,4 +1,4 @@
-import ./sketch { site_at, small_puzzle, spelled }
+import ./test_helpers/sketch { site_at, small_puzzle, spelled }
 
 // In the small puzzle, A2 wasn't seen in flower, so both its pairs are wholly open.
 const a2 = site_at(0, 1)

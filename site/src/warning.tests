@@ -1,7 +1,8 @@
 // The words "A rule is broken", beside the count of blooms.
 import test_tabs { BrowserTab, css, open_tab }
-import ./playing { choose, fill, fill_all, suppose, text_of }
-import ./sight { is_within, open_phone, window_of }
+import ./test_helpers/geometry { is_within, open_phone, window_of }
+import ./test_helpers/shown { text_of }
+import ./test_helpers/steps { choose, fill, fill_all, suppose }
 
 with test_tabs
 

@@ -1,8 +1,8 @@
 // A plain search for a bed's answers, written from the brief alone. It reads only the fields of the
 // clues, and has its own idea of parents, lines and inheritance. Don't let it call the game's code,
 // or one slip would change both.
-import ./bed { Line }
-import ./clues { Clues, Counted }
+import ../bed { Line }
+import ../clues { Clues, Counted }
 
 // A pair is its number of weak copies. The pairs of a bed are listed in reading order, with each
 // plant's color before its height.

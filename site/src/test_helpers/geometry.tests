@@ -1,4 +1,4 @@
-// Questions about where things are on the screen, which the tests in Chromium share.
+// Measures where things are on the screen, which moves a test to Chromium.
 import test_tabs { BoundingBox, BrowserTab, css, open_blank_tab }
 
 pub fn open_phone(address: Str, width: Int = 390, height: Int = 780) -> BrowserTab {

@@ -1,10 +1,10 @@
 // Lets tests write beds as text.
-import ./bed { Chart, Direction, Line, Position, Rows, Site, Spot }
-import ./clues { Clues, Count, Counted, Flower }
-import ./genes { Gene, Pair }
-import ./notes { Garden, Note, Notes }
-import ./puzzle { Puzzle }
-import ./rules { Cross, Rule, Tally }
+import ../bed { Chart, Direction, Line, Position, Rows, Site, Spot }
+import ../clues { Clues, Count, Counted, Flower }
+import ../genes { Gene, Pair }
+import ../notes { Garden, Note, Notes }
+import ../puzzle { Puzzle }
+import ../rules { Cross, Rule, Tally }
 
 pub fn site_at(row: Position, place: Position, gene: Gene = :color) -> Site {
   Site { spot: Spot { row, place }, gene }

@@ -1,0 +1,29 @@
+// Reads back what the page shows.
+import test_tabs { BrowserTab, css }
+
+// The selector of a plant, given its name on the page, such as "B2".
+pub fn plant(name: Str) -> Text { "#plant-{Int(name[0]) - Int('A')}-{Int(name[1]) - Int('1')}" }
+
+// The words of the one line that has a red tag, or none if no line has.
+pub fn red_line(tab: BrowserTab) -> Text? {
+  red = ".line:has([data-standing=broken])"
+  if tab.count(css(red)) == 0 { return none }
+  tab.attribute(css(red), "aria-label")
+}
+
+// The pairs that are drawn under a plant.
+pub fn pairs_of(tab: BrowserTab, name: Str) -> Text { pods_in(tab, plant(name)) }
+
+pub fn pods_in(tab: BrowserTab, selector: Str, pod: Str = ".pod") -> Text {
+  tab.texts(css("{selector} {pod}")).map(text => text.replace(" ", "")).join(" ")
+}
+
+// The text that's drawn, without the words that follow it for a screen reader alone.
+pub fn text_of(tab: BrowserTab, selector: Str) -> Text {
+  spoken = tab.texts(css(":is({selector}) .spoken"))
+  tab.texts(css(selector))
+    .map(text => Text((spoken.filter_map(end => text.strip_suffix(end)).first() else text).trim()))
+    .join(" | ")
+}
+
+pub fn selected(tab: BrowserTab) -> Text { text_of(tab, ".planting[aria-pressed=true] .name") }
