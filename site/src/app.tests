@@ -1,7 +1,7 @@
 import test_tabs { css, open_tab, role }
 import ./test_helpers/beds { cottage_answer }
-import ./test_helpers/shown { pairs_of, text_of }
-import ./test_helpers/steps { fill, fill_all }
+import ./test_helpers/shown { pairs_of, selected, text_of }
+import ./test_helpers/steps { fill, fill_all, select }
 
 with test_tabs
 
@@ -61,11 +61,11 @@ test "Sow another leads to the next bed that isn't solved" {
 
 test "leaving a large bed for a small one leaves its selection and its hint behind" {
   tab = open_tab("/?bed=abbey-1")
-  fill(tab, "G1", "")
+  select(tab, "G1")
   tab.click("Hint")
   tab.click(css(".current"))
   tab.click(css(".packet[data-level=window]"))
-  expect tab.count(css(".hint")) == 0 and text_of(tab, ".planting[aria-pressed=true] .name") == "A1"
+  expect tab.count(css(".hint")) == 0 and selected(tab) == "A1"
 }
 
 test "two tabs on one bed share their notes, and neither can undo the other's" {

@@ -1,7 +1,7 @@
 import test_tabs { css, open_tab, role }
 import ./test_helpers/beds { cottage_answer }
 import ./test_helpers/shown { pairs_of, plant, pods_in, text_of }
-import ./test_helpers/steps { fill, fill_all }
+import ./test_helpers/steps { fill, fill_all, select }
 
 with test_tabs
 
@@ -46,7 +46,7 @@ test "choosing a pair again rubs it out, down to what the flower shows" {
 
 test "a pair that goes against the plant's looks can't be chosen" {
   tab = open_tab("/")
-  tab.click(css(plant("A3")))
+  select(tab, "A3")
   expect text_of(tab, ".picker h2") == "Plant A3 seen tall and white"
   expect pods_in(tab, ".choice:enabled") == "pp TT Tt T?"
 }
@@ -96,7 +96,7 @@ test "the plants that were seen in flower have pale labels, even after others bl
 
 test "the lines through the selected plant are lit" {
   tab = open_tab("/")
-  fill(tab, "B2", "")
+  select(tab, "B2")
   expect tab.attribute(css(".line.lit"), "aria-label")
     == "The line from A2 to C2 holds 2 weak color copies."
 }

@@ -5,9 +5,9 @@ import ./board { Board }
 import ./levels { BedName }
 import ./notes { Note }
 import ./setter
-import ./test_helpers/shown { pairs_of, plant, pods_in, red_line, text_of }
+import ./test_helpers/shown { pairs_of, plant, pods_in, red_line, selected, text_of }
 import ./test_helpers/sketch
-import ./test_helpers/steps { fill, fill_all, fill_rest, suppose }
+import ./test_helpers/steps { fill, fill_all, fill_rest, select, suppose }
 import ./wording
 
 with test_tabs
@@ -22,14 +22,14 @@ fn met(tab: BrowserTab) -> Text { text_of(tab, ".counts li:has([data-standing=me
 
 test "case 1: only a count that settles its line has the button, and the keys outlast it" {
   tab = open_tab(window)
-  fill(tab, "A2", "")
+  select(tab, "A2")
   expect tab.count(css(".counts li")) == 3 and offered(tab) == "The line from A2 to B2"
   expect text_of(tab, ".counts button") == "Fill the rest"
 
   tab.click(role(:button, "Fill the rest: The line from A2 to B2 holds 4 weak height copies"))
   expect pairs_of(tab, "A2") == "?? tt" and met(tab) == "The line from A2 to B2"
   expect offered(tab) == "" and tab.is_focused(css(".counts"))
-  expect text_of(tab, ".planting[aria-pressed=true] .name") == "A2"
+  expect selected(tab) == "A2"
   tab.press("2")
   expect pairs_of(tab, "A2") == "Pp tt"
 }
@@ -52,7 +52,7 @@ test "case 3: it goes by wrong notes too, and doesn't follow up what comes of th
   fill_rest(tab, "A3 to C1")
   expect pods_in(tab, ".bed") == "pp T? ?? ?? PP T? P? T? PP tt Pp T?"
 
-  fill(tab, "A2", "")
+  select(tab, "A2")
   fill_rest(tab, "Row A holds 4 weak color")
   expect pairs_of(tab, "A2") == "pp ??" and met(tab) == "Row A"
   expect text_of(tab, ".planting[data-growth=wilted] .name") == "B1 | B2"
@@ -71,7 +71,7 @@ test "case 5: a tag that counts both genes fills both, and the hint closes" {
   tab = open_tab("/?bed=kitchen-1")
   others = ".planting:not({plant("A4")}):not({plant("B4")})"
   before = pods_in(tab, others)
-  fill(tab, "B4", "")
+  select(tab, "B4")
   tab.click("Hint")
   expect tab.count(css(".hint")) == 1
   fill_rest(tab, "A4 to B4")
@@ -81,7 +81,7 @@ test "case 5: a tag that counts both genes fills both, and the hint closes" {
 
 test "case 6: the open copies all become weak if the count takes every one" {
   tab = open_tab("/?bed=abbey-3")
-  fill(tab, "B2", "")
+  select(tab, "B2")
   fill_rest(tab, "A3 to C1 holds 9 weak copies of the two genes together")
   expect ["A3", "B2", "C1"].map(name => pairs_of(tab, name)) == ["Pp Tt", "Pp tt", "pp tt"]
 }
@@ -99,7 +99,7 @@ test "case 7: a press can solve the bed, and the keys still work then" {
 
 test "there's no button during a trial, or while it waits for its supposition" {
   tab = open_tab(window)
-  fill(tab, "A2", "")
+  select(tab, "A2")
   tab.click("What if?")
   expect offered(tab) == ""
   tab.click("What if?")
@@ -107,7 +107,7 @@ test "there's no button during a trial, or while it waits for its supposition" {
 
   // The ink settles one of B2's lines, and the pencil another.
   suppose(tab, "A3", "Pp")
-  fill(tab, "B2", "")
+  select(tab, "B2")
   expect offered(tab) == ""
   tab.click("Keep it")
   expect offered(tab) == "The line from A2 to B2 | The line from A3 to C1"
@@ -132,7 +132,7 @@ test "in the largest bed, each line is filled in one press once its weak copies 
     }
 
     if is_open {
-      fill(tab, wording.plant_name(tally.sites[0].spot), "")
+      select(tab, wording.plant_name(tally.sites[0].spot))
       fill_rest(tab, wording.holds(tally.count, 7))
       presses += 1
     }

@@ -3,7 +3,7 @@ import test_tabs { BrowserTab, css, open_tab }
 import ./genes { Gene }
 import ./notes { Note }
 import ./test_helpers/shown { plant, text_of }
-import ./test_helpers/steps { fill, suppose }
+import ./test_helpers/steps { fill, select, suppose }
 
 with test_tabs
 
@@ -23,7 +23,7 @@ fn heard_in(tab: BrowserTab, selector: Str) -> List<Text> {
 
 test "a plant's ten choices sound different, and so does the plant with each of its color notes" {
   tab = open_tab(window)
-  fill(tab, "A2", "")
+  select(tab, "A2")
   choices = List.filled_by(10, i => {
     css(".gene:nth-of-type({i / 5 + 1}) .choice:nth-of-type({i % 5 + 1})")
   })

@@ -1,7 +1,7 @@
 import test_tabs { css, open_tab, wait }
 import ./keys
-import ./test_helpers/shown { pairs_of, pods_in, red_line, text_of }
-import ./test_helpers/steps { explain_what_if, fill }
+import ./test_helpers/shown { pairs_of, penciled, pods_in, red_line, text_of }
+import ./test_helpers/steps { explain_what_if, fill, select }
 
 with test_tabs
 
@@ -32,7 +32,7 @@ test "a hint stays while the player looks around, and goes when the notes change
   tab = open_tab("/")
   tab.click("Hint")
   tab.click("Tell me more")
-  fill(tab, "A2", "")
+  select(tab, "A2")
   expect tab.is_visible("Write it in")
 
   fill(tab, "A2", "tt")
@@ -98,7 +98,7 @@ test "case 2: Show me pencils a what-if, and ruling it out writes what Write it 
 
   tab.click("Show me")
   expect ["A3", "B2", "B3"].map(name => Text(pairs_of(tab, name)[3..])) == ["tt", "Tt", "Tt"]
-  expect pods_in(tab, ".bed", pod: ".penciled") == "tt Tt Tt"
+  expect penciled(tab) == "tt Tt Tt"
   expect red_line(tab)?.starts_with("Row B") == true
   expect text_of(tab, ".words p") == words and words.starts_with("Suppose A3 is tt.")
   expect tab.is_focused("Rule it out")
@@ -126,5 +126,5 @@ test "the words of Show me stay until the trial changes" {
 
   fill(tab, "B3", "Tt")
   expect tab.count(css(".words")) == 0 and not tab.is_visible("Rule it out")
-  expect pods_in(tab, ".bed", pod: ".penciled") == "tt Tt"
+  expect penciled(tab) == "tt Tt"
 }

@@ -2,31 +2,27 @@
 import random
 import test_tabs { BrowserTab, css, open_tab, role }
 import ./keys
-import ./test_helpers/shown { pairs_of, plant, pods_in, text_of }
-import ./test_helpers/steps { choose, fill, suppose }
+import ./test_helpers/shown { pairs_of, penciled, plant, pods_in, text_of, trial_heading }
+import ./test_helpers/steps { choose, fill, select, suppose }
 
 with test_tabs
 
 const window = "/?bed=window-1"
 
-fn penciled(tab: BrowserTab) -> Text { pods_in(tab, ".bed", pod: ".penciled") }
-
-fn heading(tab: BrowserTab) -> Text { text_of(tab, ".trial h3") }
-
 fn enabled_choices(tab: BrowserTab) -> Text { pods_in(tab, ".choice:not([disabled])") }
 
 test "W makes the next note a supposition, and a second press cancels" {
   tab = open_tab(window)
-  fill(tab, "A2", "")
+  select(tab, "A2")
   for key in ["w", "w", "4"] { tab.press(key) }
-  expect heading(tab) == "" and pairs_of(tab, "A2") == "P? ??"
+  expect trial_heading(tab) == "" and pairs_of(tab, "A2") == "P? ??"
 
   for key in ["w", "0"] { tab.press(key) }
-  expect heading(tab) == "What if A2 had a t?" and tab.is_disabled("What if?")
+  expect trial_heading(tab) == "What if A2 had a t?" and tab.is_disabled("What if?")
   for key in ["w", "2"] { tab.press(key) }
-  expect heading(tab) == "What if A2 had a t?" and pairs_of(tab, "A2") == "Pp ?t"
+  expect trial_heading(tab) == "What if A2 had a t?" and pairs_of(tab, "A2") == "Pp ?t"
   tab.click("Drop it")
-  expect heading(tab) == "" and pairs_of(tab, "A2") == "P? ??"
+  expect trial_heading(tab) == "" and pairs_of(tab, "A2") == "P? ??"
 }
 
 test "while it waits for a supposition, no key changes the ink or brings a hint" {
@@ -36,7 +32,9 @@ test "while it waits for a supposition, no key changes the ink or brings a hint"
   tab.click("What if?")
   expect enabled_choices(tab) == "PP Pp TT Tt tt T? ?t"
   for key in ["3", "4", "5", "backspace", "h"] { tab.press(key) }
-  expect pairs_of(tab, "A2") == "P? ??" and heading(tab) == "" and tab.count(css(".hint")) == 0
+  expect pairs_of(tab, "A2") == "P? ??"
+    and trial_heading(tab) == ""
+    and tab.count(css(".hint")) == 0
   expect tab.attribute(css("#what-if"), "aria-pressed") == "true"
 
   tab.click("Undo")
@@ -54,15 +52,17 @@ test "case 6: pencil only adds, and Start over clears ink and trial in one step"
   expect pairs_of(tab, "A2") == "Pp ??" and tab.count(css(".hint")) == 0 and tab.is_disabled("Hint")
 
   tab.press("backspace")
-  fill(tab, "A3", "")
+  select(tab, "A3")
   tab.press("backspace")
   expect pairs_of(tab, "A2") == "P? ??" and pairs_of(tab, "A3") == "Pp T?"
   expect penciled(tab) == "Pp"
 
   tab.click("Start over")
-  expect heading(tab) == "" and pairs_of(tab, "A2") == "?? ??" and pairs_of(tab, "A3") == "P? T?"
+  expect trial_heading(tab) == ""
+    and pairs_of(tab, "A2") == "?? ??"
+    and pairs_of(tab, "A3") == "P? T?"
   tab.click("Undo")
-  expect heading(tab) == "What if A3 were Pp?" and pairs_of(tab, "A2") == "P? ??"
+  expect trial_heading(tab) == "What if A3 were Pp?" and pairs_of(tab, "A2") == "P? ??"
   expect penciled(tab) == "Pp"
 }
 
@@ -78,7 +78,8 @@ test "case 7: a bed that's full of pencil isn't solved until that's kept, in eve
   tab.reload()
   both = [tab, open_tab(window)]
   for one in both {
-    expect text_of(one, ".blooms") == "6 of 6 in bloom" and heading(one) == "What if A1 were TT?"
+    expect text_of(one, ".blooms") == "6 of 6 in bloom"
+      and trial_heading(one) == "What if A1 were TT?"
     expect pods_in(one, ".bed") == "pp TT Pp tt Pp Tt Pp Tt PP tt PP Tt"
     expect one.count(css(".solved, .bees")) == 0 and text_of(one, ".current") == "Window box 1"
   }
@@ -87,7 +88,7 @@ test "case 7: a bed that's full of pencil isn't solved until that's kept, in eve
   for one in both {
     expect one.is_visible("The whole bed is in bloom") and one.count(css(".bees")) == 1
     expect text_of(one, ".current").ends_with("solved")
-    expect heading(one) == "" and one.is_disabled("What if?")
+    expect trial_heading(one) == "" and one.is_disabled("What if?")
   }
 }
 
@@ -101,25 +102,30 @@ test "case 8: no trial is offered while the ink breaks a rule" {
   expect not tab.is_disabled("What if?")
 }
 
+fn bed_and_trial(tab: BrowserTab) -> Text { pods_in(tab, ".bed") + trial_heading(tab) }
+
 test "the supposition, each change of pencil and each ending is one step of Undo and Redo" {
   tab = open_tab(window)
-  var screens: List<Text> = [pods_in(tab, ".bed") + heading(tab)]
+  var screens: List<Text> = [bed_and_trial(tab)]
   suppose(tab, "A2", "P?")
-  screens.push(pods_in(tab, ".bed") + heading(tab))
-  for button in ["Pp", "Pp", "tt", each("Drop it", "Keep it")] {
-    if button.size == 2 { choose(tab, button) } else { tab.click(button) }
-    screens.push(pods_in(tab, ".bed") + heading(tab))
+  screens.push(bed_and_trial(tab))
+  for pair in ["Pp", "Pp", "tt"] {
+    choose(tab, pair)
+    screens.push(bed_and_trial(tab))
   }
+
+  tab.click(each("Drop it", "Keep it"))
+  screens.push(bed_and_trial(tab))
 
   for screen in reverse screens[..screens.size - 1] {
     tab.click("Undo")
-    expect pods_in(tab, ".bed") + heading(tab) == screen
+    expect bed_and_trial(tab) == screen
   }
 
   expect tab.is_disabled("Undo")
   for screen in screens[1..] {
     tab.click("Redo")
-    expect pods_in(tab, ".bed") + heading(tab) == screen
+    expect bed_and_trial(tab) == screen
   }
 }
 
@@ -127,9 +133,9 @@ test "a trial stays with its own bed, and can be started over with no ink" {
   tab = open_tab(window)
   suppose(tab, "A2", "P?")
   tab.click("Next bed")
-  expect heading(tab) == "" and tab.is_disabled("Start over")
+  expect trial_heading(tab) == "" and tab.is_disabled("Start over")
   tab.back()
-  expect heading(tab) == "What if A2 had a P?" and not tab.is_disabled("Start over")
+  expect trial_heading(tab) == "What if A2 had a P?" and not tab.is_disabled("Start over")
 }
 
 test "an old save opens as ink, and a saved trial that goes against the ink is left out" {
@@ -138,7 +144,7 @@ test "an old save opens as ink, and a saved trial that goes against the ink is l
   ink = "\"written\":[\{{a2},\"note\":\"one_strong\"}]"
   trial = "\"trial\":\{\"supposed\":\{{a2},\"note\":\"both_weak\"}}"
   tab.store(:local, "bed/window-1", each("\{{ink}}", "\{{ink},{trial}}"))
-  expect pairs_of(tab, "A2") == "P? ??" and heading(tab) == ""
+  expect pairs_of(tab, "A2") == "P? ??" and trial_heading(tab) == ""
   suppose(tab, "A2", "PP")
   tab.click("Drop it")
   expect pairs_of(tab, "A2") == "P? ??"
@@ -176,6 +182,6 @@ test "whatever keys are pressed in a trial, Drop it leaves the bed and its save 
   expect tab.count(css(".bed .penciled")) > 1
 
   tab.click("Drop it")
-  fill(tab, "A2", "")
+  select(tab, "A2")
   expect tab.screen() == screen and tab.stored(:local, "bed/window-1") == saved
 }

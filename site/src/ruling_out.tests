@@ -5,7 +5,7 @@ import ./board { Board }
 import ./levels { BedName }
 import ./notes { Note }
 import ./setter
-import ./test_helpers/shown { pairs_of, pods_in, red_line, text_of }
+import ./test_helpers/shown { pairs_of, penciled, red_line, text_of }
 import ./test_helpers/steps { fill, follow_hints, suppose }
 import ./wording
 
@@ -40,7 +40,7 @@ test "case 1: a supposition is ruled out once its forced pencil breaks a rule" {
   expect tab.count(css(".penciled, .trial")) == 0
 
   tab.click("Undo")
-  expect pods_in(tab, ".bed", pod: ".penciled") == "tt Tt Tt" and tab.is_visible("Rule it out")
+  expect penciled(tab) == "tt Tt Tt" and tab.is_visible("Rule it out")
 }
 
 test "case 3: a guess that breaks a rule doesn't rule out a true supposition" {

@@ -4,7 +4,7 @@ import ./levels { Level }
 import ./test_helpers/geometry { bottom, holds_whole_bed, is_within, open_phone }
 import ./test_helpers/plain
 import ./test_helpers/shown { pairs_of, plant, selected }
-import ./test_helpers/steps { explain_what_if, fill, fill_all, suppose }
+import ./test_helpers/steps { explain_what_if, fill, select, suppose }
 
 with test_tabs
 
@@ -54,7 +54,8 @@ test "on a phone, Fill the rest is easy to tap, and the list fits and stays put"
   (width, height) = each((390, 780), (360, 740), (320, 640), (780, 390))
   tab = open_phone("/?bed=window-1")
   tab.resize(width, height)
-  fill_all(tab, [("A3", "Pp"), ("B2", "")])
+  fill(tab, "A3", "Pp")
+  select(tab, "B2")
   (buttons, rows) = (css(".counts button"), css(".counts li"))
   expect tab.bounding_boxes(buttons).map(box => min(box.width, box.height) >= 44.0) == [true, true]
   expect ["html", "aside", ".counts"].all(part => not tab.overflows_horizontally(css(part)))
@@ -68,7 +69,8 @@ test "on a phone, Fill the rest is easy to tap, and the list fits and stays put"
 test "Enter on Fill the rest fills one line, even if it's held, and the keys work after it" {
   set_time_limit(120s)
   tab = open_tab("/?bed=window-1")
-  fill_all(tab, [("A3", "Pp"), ("B2", "")])
+  fill(tab, "A3", "Pp")
+  select(tab, "B2")
   expect tab.bounding_boxes(css(".counts button")).size == 2
   tab.focus(css(".counts li:first-child button"))
   tab.key_down("enter")
@@ -83,7 +85,7 @@ test "Enter on Fill the rest fills one line, even if it's held, and the keys wor
 test "the keys still work once the What if? button has been disabled under the focus" {
   set_time_limit(120s)
   tab = open_tab("/?bed=window-1")
-  fill(tab, "A2", "")
+  select(tab, "A2")
   tab.click("What if?")
   for key in ["4", "8"] { tab.press(key) }
   expect pairs_of(tab, "A2") == "P? tt" and tab.bounding_boxes(css(".bed .penciled")).size == 2

@@ -4,14 +4,14 @@ import test_tabs { BrowserTab, css, open_tab, role, wait }
 import ./keys
 import ./test_helpers/geometry { is_within, window_of }
 import ./test_helpers/shown { pairs_of, plant, selected }
-import ./test_helpers/steps { choose, fill }
+import ./test_helpers/steps { choose, fill, select }
 
 with test_tabs
 
 fn open_zoomed_in(name: Str) -> BrowserTab {
   tab = open_tab("/?bed=abbey-1")
   tab.set_frame_rate(4)
-  fill(tab, name, "")
+  select(tab, name)
   tab.click("Zoom in")
   wait(1s)
   tab
@@ -64,7 +64,7 @@ test "wherever Tab stops, the arrows and digits do the same" {
   var has_seen_toast = false
   for stop in 0..30 {
     (key, next) = [("left", "B1"), ("right", "B3"), ("up", "A2"), ("down", "C1")][stop % 4]
-    fill(tab, "B2", "")
+    select(tab, "B2")
     tab.focus(css(".current"))
     for _ in 0..stop { tab.press("tab") }
     has_seen_toast = tab.is_focused("Dismiss")
@@ -83,7 +83,7 @@ test "wherever Tab stops, the arrows and digits do the same" {
 test "each arrow and digit plays while the garden has the focus, where + and - still zoom" {
   set_time_limit(5m)
   (played, focused) = (open_zoomed_in("C4"), open_tab("/?bed=abbey-1", browser: "other"))
-  fill(focused, "C4", "")
+  select(focused, "C4")
   for key in ["+", "+", "-"] { focused.press_in(role(:group, "The garden"), key) }
   wait(1s)
   zoomed = scale(focused)
@@ -91,7 +91,7 @@ test "each arrow and digit plays while the garden has the focus, where + and - s
   for command in keys.commands().filter(command => command.id is :move(_) | :choose(_, _)) {
     played.press(command.keys)
     focused.press_in(role(:group, "The garden"), command.keys)
-    expect selection(focused) == selection(played)
+    expect selected_with_pairs(focused) == selected_with_pairs(played)
   }
 
   wait(1s)
@@ -116,7 +116,9 @@ test "a key acts once after a click on plain text, or on a button that's then go
   expect pairs_of(tab, "A2").starts_with("Pp") and selected(tab) == "A3" and scale(tab) == 1.0
 }
 
-fn selection(tab: BrowserTab) -> (Text, Text) { (selected(tab), pairs_of(tab, selected(tab))) }
+fn selected_with_pairs(tab: BrowserTab) -> (Text, Text) {
+  (selected(tab), pairs_of(tab, selected(tab)))
+}
 
 // Drags the bed a long way toward a corner of its frame. They're numbered in reading order.
 fn drag_to_corner(tab: BrowserTab, corner: Int) {
@@ -137,20 +139,22 @@ test "wherever the view was, a key that moves the selection or changes its notes
   tab = open_tab("/?bed=abbey-1")
   tab.resize(width, height)
   tab.set_frame_rate(4)
-  fill(tab, "C4", "")
+  select(tab, "C4")
   for _ in 0..zooms { tab.click("Zoom in") }
   wait(1s)
 
   zoomed = scale(tab)
   var rng = random.new(u32(width + zooms))
   for key in ["2", "0", "ctrl+z", "ctrl+shift+z", "backspace", "w 3", "left", "down", "up"] {
-    before = selection(tab)
+    before = selected_with_pairs(tab)
     if zooms > 0 { drag_to_corner(tab, rng.below(4)) }
     tab.hover(if rng.below(2) == 0 { "How to play" } else { css(".reminder") })
     wait(1s)
     for part in key.words() { tab.press(part) }
     wait(1s)
-    expect selection(tab) != before and is_in_frame(tab, selected(tab)) and scale(tab) == zoomed
+    expect selected_with_pairs(tab) != before
+      and is_in_frame(tab, selected(tab))
+      and scale(tab) == zoomed
     expect is_within(
       tab.bounding_box(css("{plant(selected(tab))} .plot")),
       window_of(width, height),
@@ -163,13 +167,13 @@ test "Enter or Space on a button that changes the selected plant brings it into 
   key = each("enter", "space")
   tab = open_zoomed_in("G1")
   for button in [css(".gene:first-of-type .choice:nth-of-type(2)"), "Undo"] {
-    before = selection(tab)
+    before = selected_with_pairs(tab)
     drag_to_corner(tab, 3)
     wait(1s)
     expect not is_in_frame(tab, "G1")
     tab.press_in(button, key)
     wait(1s)
-    expect selection(tab) != before and is_in_frame(tab, "G1") and scale(tab) == 2.0
+    expect selected_with_pairs(tab) != before and is_in_frame(tab, "G1") and scale(tab) == 2.0
   }
 }
 

@@ -2,7 +2,7 @@
 import test_tabs { BrowserTab, css, open_tab }
 import ./test_helpers/geometry { is_within, open_phone, window_of }
 import ./test_helpers/shown { text_of }
-import ./test_helpers/steps { choose, fill, fill_all, suppose }
+import ./test_helpers/steps { choose, fill, fill_all, select, suppose }
 
 with test_tabs
 
@@ -61,7 +61,7 @@ test "in any window, a choice that breaks a rule brings the warning into sight, 
   tab = open_tab(window)
   tab.resize(width, height)
   tab.set_frame_rate(4)
-  fill(tab, "A2", "")
+  select(tab, "A2")
   if each(false, true) { suppose(tab, "A2", "?p") }
 
   tab.hover(css(".gene:last-child .choice:first-of-type"))

@@ -27,3 +27,8 @@ pub fn text_of(tab: BrowserTab, selector: Str) -> Text {
 }
 
 pub fn selected(tab: BrowserTab) -> Text { text_of(tab, ".planting[aria-pressed=true] .name") }
+
+// The pairs in the bed that have any pencil.
+pub fn penciled(tab: BrowserTab) -> Text { pods_in(tab, ".bed", pod: ".penciled") }
+
+pub fn trial_heading(tab: BrowserTab) -> Text { text_of(tab, ".trial h3") }

@@ -2,9 +2,11 @@
 import test_tabs { BrowserTab, css, role }
 import ./shown { plant }
 
+pub fn select(tab: BrowserTab, name: Str) { tab.click(css(plant(name))) }
+
 // Selects a plant, and presses the button for each of the pairs, as in "Pp TT".
 pub fn fill(tab: BrowserTab, name: Str, pairs: Str) {
-  tab.click(css(plant(name)))
+  select(tab, name)
   for pair in pairs.words() { choose(tab, pair) }
 }
 
