@@ -1,5 +1,5 @@
 import test_tabs { css, open_tab, role }
-import ./test_helpers/beds { cottage_answer }
+import ./test_helpers/beds { cottage_answer, window_1 }
 import ./test_helpers/shown { pairs_of, selected, text_of }
 import ./test_helpers/steps { fill, fill_all, select }
 
@@ -103,6 +103,6 @@ test "play goes on when the browser can't save" {
 
 test "clicking and typing at random never breaks the page" {
   set_time_limit(5m)
-  tab = open_tab("/?bed=window-1")
+  tab = open_tab(window_1)
   tab.run_random_steps(200)
 }

@@ -1,13 +1,11 @@
 // Reads whole beds back from the page, and compares them with what the README says should be drawn.
 // What's expected is worked out from the pods on the page, and never from the answer.
-import random
 import test_tabs { BrowserTab, css, open_tab }
 import ./bed { Spot }
 import ./board { Board }
 import ./clues { Count }
 import ./levels { BedName, Level, Number }
-import ./notes { Note }
-import ./setter
+import ./test_helpers/beds { scribbled }
 import ./test_helpers/plain
 import ./test_helpers/shown { pods_in, text_of }
 import ./test_helpers/sketch
@@ -55,17 +53,6 @@ fn expected_standing(pods: Pods, count: Count, rows: Int) -> Str {
   if not totals.has(count.weak) { "broken" } else if totals.size == 1 { "met" } else { "open" }
 }
 
-// Mostly the answer, so that plants bloom and tags are met, with any note at all here and there.
-fn scribbled(name: BedName, seed: u32) -> Board {
-  var board = Board(setter.set(name)), rng = random.new(seed)
-  for site in bed.sites(board.rows()) {
-    right = Note.of_pair(board.puzzle.peek().at(site))
-    board.write(site, if rng.below(3) == 0 { Note.all[rng.below(Note.all.size)] } else { right })
-  }
-
-  board
-}
-
 fn open_with_notes(name: BedName, board: Board) -> BrowserTab {
   entries = board.written().map(entry => {
     spot = "\{\"row\":{entry.site.spot.row},\"place\":{entry.site.spot.place}}"
@@ -86,7 +73,9 @@ test "plants bloom or wilt, and tags are met or broken, by the notes alone" {
   for level in Level.all {
     for number in 1..=4 {
       name = BedName { level, number }
-      board = scribbled(name, u32(number))
+
+      // It's mostly the answer, so that plants bloom and tags are met.
+      board = scribbled(name, u32(number), right: 2)
       tab = open_with_notes(name, board)
       plants = plain.plants_of(level.rows)
       pods: Pods = Map.of(plants, ((row, place)) => {

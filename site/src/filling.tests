@@ -1,9 +1,8 @@
 // Compares "Fill the rest" with a plain model, which was written from the ticket's words. It works
 // on pairs as they're spelled, and uses none of the game's rules. Keep it that way.
-import random
 import ./bed
 import ./levels { BedName, Level }
-import ./setter
+import ./test_helpers/beds { scribbled }
 import ./test_helpers/plain
 import ./test_helpers/sketch { color_sites, count_of, noted, spelled }
 
@@ -40,26 +39,12 @@ fn plainly_filled(pairs: [Text], sum: plain.Sum) -> Text? {
   after.join(" ")
 }
 
-// Some of the answer's pairs, and any note at all here and there.
-fn scribbled(name: BedName, seed: u32) -> Board {
-  var board = Board(setter.set(name)), rng = random.new(seed)
-  for site in bed.sites(board.rows()) {
-    match rng.below(4) {
-      0 => board.write(site, Note.all[rng.below(Note.all.size)])
-      1 | 2 => board.write(site, Note.of_pair(board.puzzle.peek().at(site)))
-      else => continue
-    }
-  }
-
-  board
-}
-
 test "each line is filled as the plain model fills it, with right and wrong notes" {
   set_time_limit(120s)
   level = each(Level.all)
   var seen = Set<Allele?>()
   for number in 1..=12 {
-    board = scribbled(BedName { level, number }, u32(number))
+    board = scribbled(BedName { level, number }, u32(number), right: 2, untouched: 1)
     sites = bed.sites(level.rows)
     pairs = sites.map(site => board.notes.at(site).spelled(site.gene))
     sums = plain.sums_of(board.puzzle.clues)

@@ -5,14 +5,13 @@ import ./board { Board }
 import ./levels { BedName }
 import ./notes { Note }
 import ./setter
+import ./test_helpers/beds { window_1, window_answer }
 import ./test_helpers/shown { pairs_of, plant, pods_in, red_line, selected, text_of }
 import ./test_helpers/sketch
 import ./test_helpers/steps { fill, fill_all, fill_rest, select, suppose }
 import ./wording
 
 with test_tabs
-
-const window = "/?bed=window-1"
 
 // The lines of the counts in the list that have a button.
 fn offered(tab: BrowserTab) -> Text { text_of(tab, ".counts li:has(button) span") }
@@ -21,7 +20,7 @@ fn offered(tab: BrowserTab) -> Text { text_of(tab, ".counts li:has(button) span"
 fn met(tab: BrowserTab) -> Text { text_of(tab, ".counts li:has([data-standing=met]) span") }
 
 test "case 1: only a count that settles its line has the button, and the keys outlast it" {
-  tab = open_tab(window)
+  tab = open_tab(window_1)
   select(tab, "A2")
   expect tab.count(css(".counts li")) == 3 and offered(tab) == "The line from A2 to B2"
   expect text_of(tab, ".counts button") == "Fill the rest"
@@ -35,7 +34,7 @@ test "case 1: only a count that settles its line has the button, and the keys ou
 }
 
 test "case 2: a press is one step of Undo and Redo, and is saved" {
-  tab = open_tab(window)
+  tab = open_tab(window_1)
   fill(tab, "A3", "Pp")
   fill_rest(tab, "A3 to C1")
   expect pods_in(tab, ".bed") == "pp T? ?? ?? Pp T? P? T? PP tt PP T?"
@@ -47,7 +46,7 @@ test "case 2: a press is one step of Undo and Redo, and is saved" {
 }
 
 test "case 3: it goes by wrong notes too, and doesn't follow up what comes of them" {
-  tab = open_tab(window)
+  tab = open_tab(window_1)
   fill(tab, "C1", "Pp")
   fill_rest(tab, "A3 to C1")
   expect pods_in(tab, ".bed") == "pp T? ?? ?? PP T? P? T? PP tt Pp T?"
@@ -59,7 +58,7 @@ test "case 3: it goes by wrong notes too, and doesn't follow up what comes of th
 }
 
 test "case 4: a red tag has no button, though its line has an open copy" {
-  tab = open_tab(window)
+  tab = open_tab(window_1)
   fill_all(tab, [("A3", "Pp"), ("C1", "Pp")])
   expect red_line(tab) == "The line from A3 to C1 holds 1 weak color copy."
   expect pairs_of(tab, "B2") == "P? tt" and not offered(tab).contains("A3 to C1")
@@ -87,8 +86,9 @@ test "case 6: the open copies all become weak if the count takes every one" {
 }
 
 test "case 7: a press can solve the bed, and the keys still work then" {
-  tab = open_tab(window)
-  fill_all(tab, [("A1", "TT"), ("A2", "Pp tt"), ("A3", "Pp Tt"), ("B1", "Pp Tt"), ("C1", "Tt")])
+  tab = open_tab(window_1)
+  fill_all(tab, window_answer[..4])
+  fill(tab, "C1", "Tt")
   expect text_of(tab, ".blooms") == "4 of 6 in bloom"
   fill_rest(tab, "A3 to C1")
   expect tab.is_visible("The whole bed is in bloom")
@@ -98,7 +98,7 @@ test "case 7: a press can solve the bed, and the keys still work then" {
 }
 
 test "there's no button during a trial, or while it waits for its supposition" {
-  tab = open_tab(window)
+  tab = open_tab(window_1)
   select(tab, "A2")
   tab.click("What if?")
   expect offered(tab) == ""

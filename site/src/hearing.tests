@@ -2,12 +2,11 @@
 import test_tabs { BrowserTab, css, open_tab }
 import ./genes { Gene }
 import ./notes { Note }
+import ./test_helpers/beds { window_1 }
 import ./test_helpers/shown { plant, text_of }
 import ./test_helpers/steps { fill, select, suppose }
 
 with test_tabs
-
-const window = "/?bed=window-1"
 
 fn sound_of(text: Str) -> Text {
   letters = text.lower_ascii().bytes.map(c => if c is 'a'..='z' | '0'..='9' { c } else { ' ' })
@@ -22,7 +21,7 @@ fn heard_in(tab: BrowserTab, selector: Str) -> List<Text> {
 }
 
 test "a plant's ten choices sound different, and so does the plant with each of its color notes" {
-  tab = open_tab(window)
+  tab = open_tab(window_1)
   select(tab, "A2")
   choices = List.filled_by(10, i => {
     css(".gene:nth-of-type({i / 5 + 1}) .choice:nth-of-type({i % 5 + 1})")
@@ -41,7 +40,7 @@ test "a plant's ten choices sound different, and so does the plant with each of 
 }
 
 test "a hint tells a screen reader each copy in words, and prints the letters" {
-  tab = open_tab(window)
+  tab = open_tab(window_1)
   for button in ["Hint", "Tell me more"] { tab.click(button) }
   expect heard_in(tab, ".words p")
     == ["A1 is weak p, weak p and must hand down a weak p.", "So B1 is strong P, weak p."]
@@ -100,7 +99,7 @@ fn unspoken(tab: BrowserTab) -> List<Text> {
 
 test "no gene is given as bare letters in the bed, the choices, a message, a trial or the help" {
   set_time_limit(120s)
-  tab = open_tab(window)
+  tab = open_tab(window_1)
   expect unspoken(tab) == []
   fill(tab, "B1", "PP")
   expect tab.count(css(".problem")) == 1 and unspoken(tab) == []

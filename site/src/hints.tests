@@ -1,8 +1,7 @@
-import random
 import ./explain
 import ./levels { BedName, Level, Number }
-import ./notes { Note }
 import ./setter
+import ./test_helpers/beds { scribbled }
 import ./test_helpers/sketch { site_at, small_puzzle }
 import ./wording
 
@@ -13,15 +12,6 @@ test "a wrong note is pointed out, even if it breaks no rule yet" {
   expect hint_for(board) == :mistake(site_at(0, 2))
 }
 
-// Writes any note at about a third of the sites, so that some are wrong, and the right ones are out
-// of the order in which the solver would find them.
-fn scribble_on(edit board: Board, seed: u32) {
-  var rng = random.new(seed)
-  for site in bed.sites(board.rows()) {
-    if rng.below(3) == 0 { board.write(site, Note.all[rng.below(Note.all.size)]) }
-  }
-}
-
 fn words_for(finding: Finding) -> Text {
   (plant, pair) = (wording.plant_name(finding.site.spot), finding.note.spelled(finding.site.gene))
   if pair.has('?') { "{plant} has a {pair.replace("?", "")}" } else { "{plant} is {pair}" }
@@ -29,8 +19,9 @@ fn words_for(finding: Finding) -> Text {
 
 test "hints alone finish any bed, whatever is on it" (level: Level, number: Number, seed: u32) {
   set_time_limit(120s)
-  var board = Board(setter.set(BedName { level, number }))
-  scribble_on(edit board, seed)
+
+  // Some notes are wrong, and the right ones are out of the order in which the solver finds them.
+  var board = scribbled(BedName { level, number }, seed, untouched: 2)
   while hint_for(board) is some(hint) {
     expect not explain.nudge(hint, level.rows).is_empty()
     if hint is :deduction(deduction) {

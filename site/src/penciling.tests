@@ -2,17 +2,16 @@
 import random
 import test_tabs { BrowserTab, css, open_tab, role }
 import ./keys
+import ./test_helpers/beds { window_1, window_answer }
 import ./test_helpers/shown { pairs_of, penciled, plant, pods_in, text_of, trial_heading }
-import ./test_helpers/steps { choose, fill, select, suppose }
+import ./test_helpers/steps { choose, fill, fill_all, select, suppose }
 
 with test_tabs
-
-const window = "/?bed=window-1"
 
 fn enabled_choices(tab: BrowserTab) -> Text { pods_in(tab, ".choice:not([disabled])") }
 
 test "W makes the next note a supposition, and a second press cancels" {
-  tab = open_tab(window)
+  tab = open_tab(window_1)
   select(tab, "A2")
   for key in ["w", "w", "4"] { tab.press(key) }
   expect trial_heading(tab) == "" and pairs_of(tab, "A2") == "P? ??"
@@ -26,7 +25,7 @@ test "W makes the next note a supposition, and a second press cancels" {
 }
 
 test "while it waits for a supposition, no key changes the ink or brings a hint" {
-  tab = open_tab(window)
+  tab = open_tab(window_1)
   fill(tab, "A2", "P?")
   tab.press("h")
   tab.click("What if?")
@@ -43,7 +42,7 @@ test "while it waits for a supposition, no key changes the ink or brings a hint"
 }
 
 test "case 6: pencil only adds, and Start over clears ink and trial in one step" {
-  tab = open_tab(window)
+  tab = open_tab(window_1)
   fill(tab, "A2", "P?")
   suppose(tab, "A3", "Pp")
   fill(tab, "A2", "Pp")
@@ -67,16 +66,12 @@ test "case 6: pencil only adds, and Start over clears ink and trial in one step"
 }
 
 test "case 7: a bed that's full of pencil isn't solved until that's kept, in every tab" {
-  tab = open_tab(window)
+  tab = open_tab(window_1)
   suppose(tab, "A1", "TT")
-  for (name, pairs) in [
-    ("A2", "Pp tt"), ("A3", "Pp Tt"), ("B1", "Pp Tt"), ("B2", "PP"), ("C1", "PP Tt"),
-  ] {
-    fill(tab, name, pairs)
-  }
+  fill_all(tab, window_answer[1..])
 
   tab.reload()
-  both = [tab, open_tab(window)]
+  both = [tab, open_tab(window_1)]
   for one in both {
     expect text_of(one, ".blooms") == "6 of 6 in bloom"
       and trial_heading(one) == "What if A1 were TT?"
@@ -93,7 +88,7 @@ test "case 7: a bed that's full of pencil isn't solved until that's kept, in eve
 }
 
 test "case 8: no trial is offered while the ink breaks a rule" {
-  tab = open_tab(window)
+  tab = open_tab(window_1)
   fill(tab, "A2", "TT")
   expect tab.attribute(css(plant("B2")), "data-growth") == "wilted" and tab.is_disabled("What if?")
   tab.press("w")
@@ -105,7 +100,7 @@ test "case 8: no trial is offered while the ink breaks a rule" {
 fn bed_and_trial(tab: BrowserTab) -> Text { pods_in(tab, ".bed") + trial_heading(tab) }
 
 test "the supposition, each change of pencil and each ending is one step of Undo and Redo" {
-  tab = open_tab(window)
+  tab = open_tab(window_1)
   var screens: List<Text> = [bed_and_trial(tab)]
   suppose(tab, "A2", "P?")
   screens.push(bed_and_trial(tab))
@@ -130,7 +125,7 @@ test "the supposition, each change of pencil and each ending is one step of Undo
 }
 
 test "a trial stays with its own bed, and can be started over with no ink" {
-  tab = open_tab(window)
+  tab = open_tab(window_1)
   suppose(tab, "A2", "P?")
   tab.click("Next bed")
   expect trial_heading(tab) == "" and tab.is_disabled("Start over")
@@ -139,7 +134,7 @@ test "a trial stays with its own bed, and can be started over with no ink" {
 }
 
 test "an old save opens as ink, and a saved trial that goes against the ink is left out" {
-  tab = open_tab(window)
+  tab = open_tab(window_1)
   a2 = `"site":{"spot":{"row":0,"place":1},"gene":"color"}`
   ink = "\"written\":[\{{a2},\"note\":\"one_strong\"}]"
   trial = "\"trial\":\{\"supposed\":\{{a2},\"note\":\"both_weak\"}}"
@@ -151,7 +146,7 @@ test "an old save opens as ink, and a saved trial that goes against the ink is l
 }
 
 test "each penciled copy is square, and no other, and a screen reader is told of it" {
-  tab = open_tab(window)
+  tab = open_tab(window_1)
   fill(tab, "A2", "?p")
   suppose(tab, "A3", "Pp")
   fill(tab, "A2", "Pp tt")
@@ -172,7 +167,7 @@ test "each penciled copy is square, and no other, and a screen reader is told of
 
 test "whatever keys are pressed in a trial, Drop it leaves the bed and its save as they were" {
   set_time_limit(120s)
-  tab = open_tab(window)
+  tab = open_tab(window_1)
   fill(tab, "A2", "P? ?t")
   (screen, saved) = (tab.screen(), tab.stored(:local, "bed/window-1"))
   commands = keys.commands().filter(command => command.id is not :undo | :redo)

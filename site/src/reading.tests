@@ -1,5 +1,6 @@
 // Where a hint's words open, in a window that's too short for all of them.
 import test_tabs { BoundingBox, BrowserTab, css, wait }
+import ./test_helpers/beds { window_1 }
 import ./test_helpers/geometry { is_within, open_phone, window_of }
 import ./test_helpers/shown { pairs_of, text_of }
 import ./test_helpers/steps { explain_what_if, fill, follow_hints }
@@ -51,7 +52,7 @@ test "in any window, a nudge, an explanation and Show me each open at their firs
 test "so do the hints that keys bring, and Enter still goes through them" {
   set_time_limit(5m)
   (width, height) = each(short_windows)
-  tab = open_phone("/?bed=window-1", width: width, height: height)
+  tab = open_phone(window_1, width: width, height: height)
   tab.set_frame_rate(4)
   fill(tab, "B1", "PP")
   for keys in ["h", "enter h", "enter"] {

@@ -5,13 +5,13 @@ import ./board { Board }
 import ./levels { BedName }
 import ./notes { Note }
 import ./setter
+import ./test_helpers/beds { window_1 }
 import ./test_helpers/shown { pairs_of, penciled, red_line, text_of }
 import ./test_helpers/steps { fill, follow_hints, suppose }
 import ./wording
 
 with test_tabs
 
-const window = "/?bed=window-1"
 const a3_to_c1 = "The line from A3 to C1 holds 1 weak color copy."
 
 fn heights(tab: BrowserTab) -> Text {
@@ -44,7 +44,7 @@ test "case 1: a supposition is ruled out once its forced pencil breaks a rule" {
 }
 
 test "case 3: a guess that breaks a rule doesn't rule out a true supposition" {
-  tab = open_tab(window)
+  tab = open_tab(window_1)
   suppose(tab, "A3", "Pp")
   fill(tab, "C1", "Pp")
   expect red_line(tab) == a3_to_c1 and not tab.is_visible("Rule it out")
@@ -55,7 +55,7 @@ test "case 3: a guess that breaks a rule doesn't rule out a true supposition" {
 }
 
 test "case 4: later pencil can force earlier pencil, though half of it is a guess" {
-  tab = open_tab(window)
+  tab = open_tab(window_1)
   suppose(tab, "B2", "Pp")
   fill(tab, "A3", "Pp")
   expect red_line(tab) == a3_to_c1 and not tab.is_visible("Rule it out")
@@ -69,14 +69,14 @@ test "case 4: later pencil can force earlier pencil, though half of it is a gues
 
 test "case 5: ruling out a supposition on an open pair inks what's left" {
   (supposed, left) = each(("TT", "?? ?t"), ("T?", "?? tt"))
-  tab = open_tab(window)
+  tab = open_tab(window_1)
   suppose(tab, "A2", supposed)
   tab.click("Rule it out")
   expect pairs_of(tab, "A2") == left and tab.count(css(".penciled")) == 0
 }
 
 test "case 5: Tt on an open pair can't be ruled out, and the card says why" {
-  tab = open_tab(window)
+  tab = open_tab(window_1)
   suppose(tab, "A2", "Tt")
   expect not tab.is_visible("Rule it out")
   expect text_of(tab, ".verdict")
@@ -84,7 +84,7 @@ test "case 5: Tt on an open pair can't be ruled out, and the card says why" {
 }
 
 test "the card says so from the start, and still names pencil that isn't forced" {
-  tab = open_tab(window)
+  tab = open_tab(window_1)
   suppose(tab, "A2", "Pp")
   why = "No note says “PP or pp”, so Pp can't be ruled out."
   expect text_of(tab, ".verdict") == "No rule is broken so far. {why}"

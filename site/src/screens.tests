@@ -1,6 +1,7 @@
 // These need a real layout, so they run in Chromium.
 import test_tabs { BrowserTab, css, open_tab, wait }
 import ./levels { Level }
+import ./test_helpers/beds { window_1 }
 import ./test_helpers/geometry { bottom, holds_whole_bed, is_within, open_phone }
 import ./test_helpers/plain
 import ./test_helpers/shown { pairs_of, plant, selected }
@@ -27,7 +28,7 @@ fn are_in_sight(tab: BrowserTab, selector: Str) -> Bool {
 
 test "on a phone, the choices stay in sight with a trial's card and its endings" {
   set_time_limit(120s)
-  tab = open_phone("/?bed=window-1")
+  tab = open_phone(window_1)
   suppose(tab, "B2", "Pp")
   for (name, pair) in [("A3", "Pp"), ("A2", "PP")] {
     fill(tab, name, pair)
@@ -52,7 +53,7 @@ test "on a phone, Show me brings its words into sight with the choices" {
 test "on a phone, Fill the rest is easy to tap, and the list fits and stays put" {
   set_time_limit(120s)
   (width, height) = each((390, 780), (360, 740), (320, 640), (780, 390))
-  tab = open_phone("/?bed=window-1")
+  tab = open_phone(window_1)
   tab.resize(width, height)
   fill(tab, "A3", "Pp")
   select(tab, "B2")
@@ -68,7 +69,7 @@ test "on a phone, Fill the rest is easy to tap, and the list fits and stays put"
 
 test "Enter on Fill the rest fills one line, even if it's held, and the keys work after it" {
   set_time_limit(120s)
-  tab = open_tab("/?bed=window-1")
+  tab = open_tab(window_1)
   fill(tab, "A3", "Pp")
   select(tab, "B2")
   expect tab.bounding_boxes(css(".counts button")).size == 2
@@ -84,7 +85,7 @@ test "Enter on Fill the rest fills one line, even if it's held, and the keys wor
 
 test "the keys still work once the What if? button has been disabled under the focus" {
   set_time_limit(120s)
-  tab = open_tab("/?bed=window-1")
+  tab = open_tab(window_1)
   select(tab, "A2")
   tab.click("What if?")
   for key in ["4", "8"] { tab.press(key) }

@@ -1,4 +1,5 @@
 import test_tabs { BrowserTab, open_tab }
+import ./test_helpers/beds { window_1 }
 import ./test_helpers/shown { pairs_of }
 import ./test_helpers/steps { fill, fill_rest, suppose }
 
@@ -142,7 +143,7 @@ test "Fill the rest goes by what another tab has just saved, and leaves its tria
   (notes, is_trial, after) =
     each(("Pp", false, "Pp tt"), ("Tt", false, "?? Tt"), ("Pp", true, "Pp ??"))
 
-  tab = open_tab("/?bed=window-1")
+  tab = open_tab(window_1)
   if is_trial { tab.click("What if?") }
   fill(tab, "A2", notes)
   theirs = tab.stored(:local, "bed/window-1") else panic("nothing is saved")

@@ -1,21 +1,20 @@
 // The words "A rule is broken", beside the count of blooms.
 import test_tabs { BrowserTab, css, open_tab }
+import ./test_helpers/beds { window_1, window_answer }
 import ./test_helpers/geometry { is_within, open_phone, window_of }
 import ./test_helpers/shown { text_of }
 import ./test_helpers/steps { choose, fill, fill_all, select, suppose }
 
 with test_tabs
 
-const window = "/?bed=window-1"
 const warning = "A rule is broken"
 
 test "on a phone, a full bed that's wrong says so beside its count, and the choices stay put" {
   set_time_limit(120s)
-  tab = open_phone(window, width: 390, height: 664)
+  tab = open_phone(window_1, width: 390, height: 664)
   choices = tab.bounding_boxes(css(".choice"))
-  fill_all(tab, [
-    ("A1", "Tt"), ("A2", "Pp tt"), ("A3", "Pp Tt"), ("B1", "Pp Tt"), ("B2", "PP"), ("C1", "PP Tt"),
-  ])
+  fill(tab, "A1", "Tt")
+  fill_all(tab, window_answer[1..])
   expect text_of(tab, ".blooms") == "6 of 6 in bloom" and tab.is_visible(warning)
   expect tab.bounding_boxes(css(".choice")) == choices
   for box in choices + tab.bounding_boxes(css(".blooms, .alarm")) {
@@ -29,7 +28,7 @@ test "on a phone, a full bed that's wrong says so beside its count, and the choi
 fn warns(tab: BrowserTab) -> Bool { text_of(tab, ".alarm") == warning }
 
 test "pencil or ink that breaks a rule is warned of, and a wrong note that breaks none isn't" {
-  tab = open_tab(window)
+  tab = open_tab(window_1)
   suppose(tab, "A3", "Pp")
   expect not warns(tab)
   fill(tab, "C1", "Pp")
@@ -58,7 +57,7 @@ test "in any window, a choice that breaks a rule brings the warning into sight, 
     (900, 220),
     (1280, 800),
   )
-  tab = open_tab(window)
+  tab = open_tab(window_1)
   tab.resize(width, height)
   tab.set_frame_rate(4)
   select(tab, "A2")

@@ -1,5 +1,6 @@
 // The layout in windows of every shape, from 320 by 200 up.
 import test_tabs { BrowserTab, css, open_tab, wait }
+import ./test_helpers/beds { window_1, window_answer }
 import ./test_helpers/geometry { holds_whole_bed, is_within, open_phone, window_of }
 import ./test_helpers/shown { pairs_of }
 import ./test_helpers/steps { fill, fill_all, suppose }
@@ -72,7 +73,7 @@ test "in any window, the garden has room, and it and the controls are only a scr
 test "in the smallest windows, each card's and each dialog's buttons can be pressed" {
   set_time_limit(5m)
   (width, height) = each((320, 200), (560, 200), (320, 371))
-  tab = open_phone("/?bed=window-1", width: width, height: height)
+  tab = open_phone(window_1, width: width, height: height)
   tab.set_frame_rate(4)
   suppose(tab, "A2", "TT")
   for button in ["Rule it out", "Hint", "Tell me more", "Write it in", "Undo", "Start over"] {
@@ -89,9 +90,7 @@ test "in the smallest windows, each card's and each dialog's buttons can be pres
     tab.click(closer)
   }
 
-  fill_all(tab, [
-    ("A1", "TT"), ("A2", "Pp tt"), ("A3", "Pp Tt"), ("B1", "Pp Tt"), ("B2", "PP"), ("C1", "PP Tt"),
-  ])
+  fill_all(tab, window_answer)
   expect has_room_for_bed(tab) and not scrolls_sideways(tab)
   tab.click("Sow another")
   expect tab.address() == "/?bed=window-2"
