@@ -1,5 +1,6 @@
 import test_tabs { css, open_tab, role }
 import ./test_helpers/beds { cottage_answer, window_1 }
+import ./test_helpers/saves { put_save, save_with }
 import ./test_helpers/shown { pairs_of, selected, text_of }
 import ./test_helpers/steps { fill, fill_all, select }
 
@@ -85,12 +86,10 @@ test "a tab stays on its bed when another tab moves on" {
 
 test "saved notes that are damaged, or go against a flower, are left out" {
   tab = open_tab("/")
-  tab.store(:local, "bed/cottage-1", "not notes")
+  put_save(tab, "cottage-1", "not notes")
   expect pairs_of(tab, "A1") == "P? tt"
 
-  a1 = `{"site":{"spot":{"row":0,"place":0},"gene":"color"},"note":"both_weak"}`
-  a2 = `{"site":{"spot":{"row":0,"place":1},"gene":"color"},"note":"both_weak"}`
-  tab.store(:local, "bed/cottage-1", "\{\"written\":[{a1},{a2}]}")
+  put_save(tab, "cottage-1", save_with([("A1", "pp"), ("A2", "pp")]))
   expect pairs_of(tab, "A1") == "P? tt" and pairs_of(tab, "A2") == "pp ??"
 }
 

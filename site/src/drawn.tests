@@ -7,6 +7,7 @@ import ./clues { Count }
 import ./levels { BedName, Level, Number }
 import ./test_helpers/beds { scribbled }
 import ./test_helpers/plain
+import ./test_helpers/saves { put_save, save_with }
 import ./test_helpers/shown { pods_in, text_of }
 import ./test_helpers/sketch
 import ./wording
@@ -55,13 +56,11 @@ fn expected_standing(pods: Pods, count: Count, rows: Int) -> Str {
 
 fn open_with_notes(name: BedName, board: Board) -> BrowserTab {
   entries = board.written().map(entry => {
-    spot = "\{\"row\":{entry.site.spot.row},\"place\":{entry.site.spot.place}}"
-    site = "\{\"spot\":{spot},\"gene\":\"{entry.site.gene.name}\"}"
-    "\{\"site\":{site},\"note\":\"{entry.note.name}\"}"
+    (wording.plant_name(entry.site.spot), entry.note.spelled(entry.site.gene))
   })
 
   tab = open_tab("/?bed={name.slug()}")
-  tab.store(:local, "bed/{name.slug()}", "\{\"written\":[{entries.join(",")}]}")
+  put_save(tab, name.slug(), save_with(entries))
   tab
 }
 

@@ -3,6 +3,7 @@ import random
 import test_tabs { BrowserTab, css, open_tab, role }
 import ./keys
 import ./test_helpers/beds { window_1, window_answer }
+import ./test_helpers/saves { put_save, save_of, save_with }
 import ./test_helpers/shown { pairs_of, penciled, plant, pods_in, text_of, trial_heading }
 import ./test_helpers/steps { choose, fill, fill_all, select, suppose }
 
@@ -135,10 +136,8 @@ test "a trial stays with its own bed, and can be started over with no ink" {
 
 test "an old save opens as ink, and a saved trial that goes against the ink is left out" {
   tab = open_tab(window_1)
-  a2 = `"site":{"spot":{"row":0,"place":1},"gene":"color"}`
-  ink = "\"written\":[\{{a2},\"note\":\"one_strong\"}]"
-  trial = "\"trial\":\{\"supposed\":\{{a2},\"note\":\"both_weak\"}}"
-  tab.store(:local, "bed/window-1", each("\{{ink}}", "\{{ink},{trial}}"))
+  ink: List<(Text, Text)> = [("A2", "P?")]
+  put_save(tab, "window-1", each(save_with(ink), save_with(ink, supposed: ("A2", "pp"))))
   expect pairs_of(tab, "A2") == "P? ??" and trial_heading(tab) == ""
   suppose(tab, "A2", "PP")
   tab.click("Drop it")
@@ -169,7 +168,7 @@ test "whatever keys are pressed in a trial, Drop it leaves the bed and its save 
   set_time_limit(120s)
   tab = open_tab(window_1)
   fill(tab, "A2", "P? ?t")
-  (screen, saved) = (tab.screen(), tab.stored(:local, "bed/window-1"))
+  (screen, saved) = (tab.screen(), save_of(tab, "window-1"))
   commands = keys.commands().filter(command => command.id is not :undo | :redo)
   var rng = random.new(each(1, 2, 3))
   suppose(tab, "A2", "tt")
@@ -178,5 +177,5 @@ test "whatever keys are pressed in a trial, Drop it leaves the bed and its save 
 
   tab.click("Drop it")
   select(tab, "A2")
-  expect tab.screen() == screen and tab.stored(:local, "bed/window-1") == saved
+  expect tab.screen() == screen and save_of(tab, "window-1") == saved
 }

@@ -1,5 +1,6 @@
 import test_tabs { BrowserTab, open_tab }
 import ./test_helpers/beds { window_1 }
+import ./test_helpers/saves { put_save, save_of, with_more_ink }
 import ./test_helpers/shown { pairs_of }
 import ./test_helpers/steps { fill, fill_rest, suppose }
 
@@ -8,10 +9,8 @@ with test_tabs
 // Another tab notes that C1 is Pp, and the browser hasn't told this tab yet. The bed must already
 // have a note.
 fn write_unheard(tab: BrowserTab) {
-  c1 = `{"site":{"spot":{"row":2,"place":0},"gene":"color"},"note":"one_of_each"}`
-  saved = tab.stored(:local, "bed/cottage-1") else panic("nothing is saved")
-  ink = `"written":[`
-  tab.store(:local, "bed/cottage-1", saved.replace(ink, "{ink}{c1},"), is_heard: false)
+  save = with_more_ink(save_of(tab, "cottage-1"), ("C1", "Pp"))
+  put_save(tab, "cottage-1", save, is_heard: false)
 }
 
 test "a new note keeps one from another tab that this tab hadn't heard of" {
@@ -99,9 +98,9 @@ test "a supposition or pencil keeps the ink that another tab has just saved" {
 test "what was meant for pencil never goes in ink, if another tab has just ended the trial" {
   tab = open_tab("/")
   fill(tab, "A2", "PP")
-  dropped = tab.stored(:local, "bed/cottage-1") else panic("nothing is saved")
+  dropped = save_of(tab, "cottage-1")
   suppose(tab, "A2", "?t")
-  tab.store(:local, "bed/cottage-1", dropped, is_heard: false)
+  put_save(tab, "cottage-1", dropped, is_heard: false)
   make(tab, each(Change.choose, Change.rub_out))
   expect pairs_of(tab, "A2") == "PP ??" and not tab.is_visible("Drop it")
 }
@@ -109,10 +108,10 @@ test "what was meant for pencil never goes in ink, if another tab has just ended
 test "nor does a supposition, if another tab has just broken a rule" {
   tab = open_tab("/")
   fill(tab, "A2", "TT")
-  broken = tab.stored(:local, "bed/cottage-1") else panic("nothing is saved")
+  broken = save_of(tab, "cottage-1")
   make(tab, :undo)
   tab.click("What if?")
-  tab.store(:local, "bed/cottage-1", broken, is_heard: false)
+  put_save(tab, "cottage-1", broken, is_heard: false)
   tab.press("1")
   expect pairs_of(tab, "A2") == "?? TT" and tab.is_disabled("What if?")
 }
@@ -120,9 +119,9 @@ test "nor does a supposition, if another tab has just broken a rule" {
 test "an ending does nothing if another tab has just changed the trial" {
   tab = open_tab("/")
   suppose(tab, "A2", "PP tt")
-  longer = tab.stored(:local, "bed/cottage-1") else panic("nothing is saved")
+  longer = save_of(tab, "cottage-1")
   make(tab, :undo)
-  tab.store(:local, "bed/cottage-1", longer, is_heard: false)
+  put_save(tab, "cottage-1", longer, is_heard: false)
   tab.click(each("Drop it", "Keep it"))
   expect pairs_of(tab, "A2") == "PP tt" and tab.is_visible("Drop it")
 }
@@ -146,10 +145,10 @@ test "Fill the rest goes by what another tab has just saved, and leaves its tria
   tab = open_tab(window_1)
   if is_trial { tab.click("What if?") }
   fill(tab, "A2", notes)
-  theirs = tab.stored(:local, "bed/window-1") else panic("nothing is saved")
+  theirs = save_of(tab, "window-1")
   make(tab, :undo)
-  tab.store(:local, "bed/window-1", theirs, is_heard: false)
+  put_save(tab, "window-1", theirs, is_heard: false)
   fill_rest(tab, "A2 to B2")
   expect pairs_of(tab, "A2") == after and tab.is_visible("Drop it") == is_trial
-  expect (tab.stored(:local, "bed/window-1") == theirs) == (after != "Pp tt")
+  expect (save_of(tab, "window-1") == theirs) == (after != "Pp tt")
 }

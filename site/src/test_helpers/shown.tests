@@ -1,8 +1,14 @@
 // Reads back what the page shows.
 import test_tabs { BrowserTab, css }
 
-// The selector of a plant, given its name on the page, such as "B2".
-pub fn plant(name: Str) -> Text { "#plant-{Int(name[0]) - Int('A')}-{Int(name[1]) - Int('1')}" }
+// Where a plant is, counting from 0, given its name on the page, such as "B2".
+pub fn row_and_place(name: Str) -> (Int, Int) { (Int(name[0]) - Int('A'), Int(name[1]) - Int('1')) }
+
+// The selector of the plant with this name.
+pub fn plant(name: Str) -> Text {
+  (row, place) = row_and_place(name)
+  "#plant-{row}-{place}"
+}
 
 // The words of the one line that has a red tag, or none if no line has.
 pub fn red_line(tab: BrowserTab) -> Text? {
