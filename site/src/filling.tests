@@ -1,5 +1,5 @@
-// Compares "Fill the rest" with a plain model, which was written from the ticket's words. It works
-// on pairs as they're spelled, and uses none of the game's rules. Keep it that way.
+// Compares "Fill the rest" with a plain model of what README.md says of it. The model works on
+// pairs as they're spelled, and uses none of the game's code. Keep it that way.
 import ./bed
 import ./levels { BedName, Level }
 import ./test_helpers/beds { scribbled }
@@ -19,7 +19,7 @@ test "a full line has no rest, whether it's met or not" {
   expect rest_of_row("Pp pp PP", each(0..=6)) is none
 }
 
-test "nor has a last open pair that needs one copy of each kind" {
+test "a line has no rest if its last open pair needs one copy of each kind" {
   expect rest_of_row("Pp ?? PP", 2) is none
 }
 

@@ -1,5 +1,5 @@
-// Compares trials with a plain model, which was written from the ticket's words. It counts the weak
-// copies that a pair could have, and uses none of the game's rules. Keep it that way.
+// Compares trials with a plain model of what README.md says of them. The model counts the weak
+// copies that a pair could have, and uses none of the game's code. Keep it that way.
 import random
 import ./bed
 import ./board { Board }

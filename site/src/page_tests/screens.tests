@@ -1,11 +1,11 @@
 // These need a real layout, so they run in Chromium.
 import test_tabs { BrowserTab, css, open_tab, wait }
-import ./levels { Level }
-import ./test_helpers/beds { window_1 }
-import ./test_helpers/geometry { bottom, holds_whole_bed, is_within, open_phone }
-import ./test_helpers/plain
-import ./test_helpers/shown { pairs_of, plant, selected }
-import ./test_helpers/steps { explain_what_if, fill, select, suppose }
+import ../levels { Level }
+import ../test_helpers/beds { window_1 }
+import ../test_helpers/geometry { bottom, holds_whole_bed, is_within, open_phone }
+import ../test_helpers/plain
+import ../test_helpers/shown { pairs_of, plant, selected }
+import ../test_helpers/steps { explain_what_if, fill, select, suppose }
 
 with test_tabs
 

@@ -1,15 +1,15 @@
-// "Fill the rest" on the page. The numbered cases are those of the ticket that asked for it.
+// The "Fill the rest" buttons. filling.tests has the rule behind them.
 import test_tabs { BrowserTab, css, open_tab, role }
-import ./bed
-import ./board { Board }
-import ./levels { BedName }
-import ./notes { Note }
-import ./setter
-import ./test_helpers/beds { window_1, window_answer }
-import ./test_helpers/shown { pairs_of, plant, pods_in, red_line, selected, text_of }
-import ./test_helpers/sketch
-import ./test_helpers/steps { fill, fill_all, fill_rest, select, suppose }
-import ./wording
+import ../bed
+import ../board { Board }
+import ../levels { BedName }
+import ../notes { Note }
+import ../setter
+import ../test_helpers/beds { window_1, window_answer }
+import ../test_helpers/shown { pairs_of, plant, pods_in, red_line, selected, text_of }
+import ../test_helpers/sketch
+import ../test_helpers/steps { fill, fill_all, fill_rest, select, suppose }
+import ../wording
 
 with test_tabs
 
@@ -19,7 +19,7 @@ fn offered(tab: BrowserTab) -> Text { text_of(tab, ".counts li:has(button) span"
 // Those whose tags are met.
 fn met(tab: BrowserTab) -> Text { text_of(tab, ".counts li:has([data-standing=met]) span") }
 
-test "case 1: only a count that settles its line has the button, and the keys outlast it" {
+test "only a count that settles its line has the button, and the keys outlast it" {
   tab = open_tab(window_1)
   select(tab, "A2")
   expect tab.count(css(".counts li")) == 3 and offered(tab) == "The line from A2 to B2"
@@ -33,7 +33,7 @@ test "case 1: only a count that settles its line has the button, and the keys ou
   expect pairs_of(tab, "A2") == "Pp tt"
 }
 
-test "case 2: a press is one step of Undo and Redo, and is saved" {
+test "Fill the rest is one step of Undo and Redo, and is saved" {
   tab = open_tab(window_1)
   fill(tab, "A3", "Pp")
   fill_rest(tab, "A3 to C1")
@@ -45,7 +45,7 @@ test "case 2: a press is one step of Undo and Redo, and is saved" {
   expect pods_in(tab, ".bed") == "pp T? ?? ?? Pp T? P? T? PP tt PP T?"
 }
 
-test "case 3: it goes by wrong notes too, and doesn't follow up what comes of them" {
+test "Fill the rest goes by wrong notes too, and doesn't follow up what comes of them" {
   tab = open_tab(window_1)
   fill(tab, "C1", "Pp")
   fill_rest(tab, "A3 to C1")
@@ -57,7 +57,7 @@ test "case 3: it goes by wrong notes too, and doesn't follow up what comes of th
   expect text_of(tab, ".planting[data-growth=wilted] .name") == "B1 | B2"
 }
 
-test "case 4: a red tag has no button, though its line has an open copy" {
+test "a red tag has no button, though its line has an open copy" {
   tab = open_tab(window_1)
   fill_all(tab, [("A3", "Pp"), ("C1", "Pp")])
   expect red_line(tab) == "The line from A3 to C1 holds 1 weak color copy."
@@ -66,7 +66,7 @@ test "case 4: a red tag has no button, though its line has an open copy" {
   expect offered(tab).contains("A3 to C1")
 }
 
-test "case 5: a tag that counts both genes fills both, and the hint closes" {
+test "a tag that counts both genes fills both, and the hint closes" {
   tab = open_tab("/?bed=kitchen-1")
   others = ".planting:not({plant("A4")}):not({plant("B4")})"
   before = pods_in(tab, others)
@@ -78,14 +78,14 @@ test "case 5: a tag that counts both genes fills both, and the hint closes" {
   expect pairs_of(tab, "A4") == "PP TT" and pairs_of(tab, "B4") == "PP TT"
 }
 
-test "case 6: the open copies all become weak if the count takes every one" {
+test "the open copies all become weak if the count takes every one" {
   tab = open_tab("/?bed=abbey-3")
   select(tab, "B2")
   fill_rest(tab, "A3 to C1 holds 9 weak copies of the two genes together")
   expect ["A3", "B2", "C1"].map(name => pairs_of(tab, name)) == ["Pp Tt", "Pp tt", "pp tt"]
 }
 
-test "case 7: a press can solve the bed, and the keys still work then" {
+test "Fill the rest can solve the bed, and the keys still work then" {
   tab = open_tab(window_1)
   fill_all(tab, window_answer[..4])
   fill(tab, "C1", "Tt")
@@ -97,7 +97,7 @@ test "case 7: a press can solve the bed, and the keys still work then" {
   expect text_of(tab, ".blooms") == "4 of 6 in bloom"
 }
 
-test "there's no button during a trial, or while it waits for its supposition" {
+test "Fill the rest isn't offered during a trial, or while it waits for its supposition" {
   tab = open_tab(window_1)
   select(tab, "A2")
   tab.click("What if?")

@@ -1,8 +1,9 @@
+// What the keys do, wherever the focus is.
 import test_tabs { BrowserTab, css, open_tab }
-import ./keys
-import ./test_helpers/beds { cottage_answer }
-import ./test_helpers/shown { pairs_of, plant, pods_in, text_of }
-import ./test_helpers/steps { fill, fill_all }
+import ../keys
+import ../test_helpers/beds { cottage_answer }
+import ../test_helpers/shown { pairs_of, plant, pods_in, text_of }
+import ../test_helpers/steps { fill, fill_all }
 
 with test_tabs
 

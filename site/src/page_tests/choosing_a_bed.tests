@@ -1,8 +1,9 @@
+// The address, and the ways from one bed to another.
 import test_tabs { css, open_tab, role }
-import ./test_helpers/beds { cottage_answer, window_1 }
-import ./test_helpers/saves { put_save, save_with }
-import ./test_helpers/shown { pairs_of, selected, text_of }
-import ./test_helpers/steps { fill, fill_all, select }
+import ../test_helpers/beds { cottage_answer, window_1 }
+import ../test_helpers/saves { put_save, save_with }
+import ../test_helpers/shown { pairs_of, selected, text_of }
+import ../test_helpers/steps { fill, fill_all, select }
 
 with test_tabs
 

@@ -1,11 +1,11 @@
-// Trials on the page. The numbered cases are those of the ticket that asked for them.
+// Beginning a trial, penciling in it, and dropping or keeping it.
 import random
 import test_tabs { BrowserTab, css, open_tab, role }
-import ./keys
-import ./test_helpers/beds { window_1, window_answer }
-import ./test_helpers/saves { put_save, save_of, save_with }
-import ./test_helpers/shown { pairs_of, penciled, plant, pods_in, text_of, trial_heading }
-import ./test_helpers/steps { choose, fill, fill_all, select, suppose }
+import ../keys
+import ../test_helpers/beds { window_1, window_answer }
+import ../test_helpers/saves { put_save, save_of, save_with }
+import ../test_helpers/shown { pairs_of, penciled, plant, pods_in, text_of, trial_heading }
+import ../test_helpers/steps { choose, fill, fill_all, select, suppose }
 
 with test_tabs
 
@@ -25,7 +25,7 @@ test "W makes the next note a supposition, and a second press cancels" {
   expect trial_heading(tab) == "" and pairs_of(tab, "A2") == "P? ??"
 }
 
-test "while it waits for a supposition, no key changes the ink or brings a hint" {
+test "while What if? waits for a supposition, no key changes the ink or brings a hint" {
   tab = open_tab(window_1)
   fill(tab, "A2", "P?")
   tab.press("h")
@@ -42,7 +42,7 @@ test "while it waits for a supposition, no key changes the ink or brings a hint"
     and tab.attribute(css("#what-if"), "aria-pressed") == "false"
 }
 
-test "case 6: pencil only adds, and Start over clears ink and trial in one step" {
+test "pencil only adds, and Start over clears ink and trial in one step" {
   tab = open_tab(window_1)
   fill(tab, "A2", "P?")
   suppose(tab, "A3", "Pp")
@@ -66,7 +66,7 @@ test "case 6: pencil only adds, and Start over clears ink and trial in one step"
   expect penciled(tab) == "Pp"
 }
 
-test "case 7: a bed that's full of pencil isn't solved until that's kept, in every tab" {
+test "a bed that's full of pencil isn't solved until that's kept, in every tab" {
   tab = open_tab(window_1)
   suppose(tab, "A1", "TT")
   fill_all(tab, window_answer[1..])
@@ -88,7 +88,7 @@ test "case 7: a bed that's full of pencil isn't solved until that's kept, in eve
   }
 }
 
-test "case 8: no trial is offered while the ink breaks a rule" {
+test "no trial is offered while the ink breaks a rule" {
   tab = open_tab(window_1)
   fill(tab, "A2", "TT")
   expect tab.attribute(css(plant("B2")), "data-growth") == "wilted" and tab.is_disabled("What if?")

@@ -1,7 +1,8 @@
+// What the bed and the choices show as notes are written.
 import test_tabs { css, open_tab, role }
-import ./test_helpers/beds { cottage_answer }
-import ./test_helpers/shown { pairs_of, plant, pods_in, text_of }
-import ./test_helpers/steps { fill, fill_all, select }
+import ../test_helpers/beds { cottage_answer }
+import ../test_helpers/shown { pairs_of, plant, pods_in, text_of }
+import ../test_helpers/steps { fill, fill_all, select }
 
 with test_tabs
 

@@ -1,9 +1,9 @@
 // Where a hint's words open, in a window that's too short for all of them.
 import test_tabs { BoundingBox, BrowserTab, css, wait }
-import ./test_helpers/beds { window_1 }
-import ./test_helpers/geometry { is_within, open_phone, window_of }
-import ./test_helpers/shown { pairs_of, text_of }
-import ./test_helpers/steps { explain_what_if, fill, follow_hints }
+import ../test_helpers/beds { window_1 }
+import ../test_helpers/geometry { is_within, open_phone, window_of }
+import ../test_helpers/shown { pairs_of, text_of }
+import ../test_helpers/steps { explain_what_if, fill, follow_hints }
 
 with test_tabs
 
@@ -49,7 +49,7 @@ test "in any window, a nudge, an explanation and Show me each open at their firs
   }
 }
 
-test "so do the hints that keys bring, and Enter still goes through them" {
+test "the hints that keys bring open at their first line, and Enter goes through them" {
   set_time_limit(5m)
   (width, height) = each(short_windows)
   tab = open_phone(window_1, width: width, height: height)

@@ -1,7 +1,8 @@
+// The "How to play" dialog, and the primer beside the bed.
 import test_tabs { css, open_tab }
-import ./test_helpers/beds { cottage_answer }
-import ./test_helpers/shown { pairs_of, pods_in }
-import ./test_helpers/steps { fill_all }
+import ../test_helpers/beds { cottage_answer }
+import ../test_helpers/shown { pairs_of, pods_in }
+import ../test_helpers/steps { fill_all }
 
 with test_tabs
 

@@ -1,14 +1,14 @@
-// "Rule it out" on the page. The numbered cases are those of the ticket that asked for trials.
+// When a trial can be ruled out, what its card says, and what that writes.
 import test_tabs { BrowserTab, css, open_tab }
-import ./bed
-import ./board { Board }
-import ./levels { BedName }
-import ./notes { Note }
-import ./setter
-import ./test_helpers/beds { window_1 }
-import ./test_helpers/shown { pairs_of, penciled, red_line, text_of }
-import ./test_helpers/steps { fill, follow_hints, suppose }
-import ./wording
+import ../bed
+import ../board { Board }
+import ../levels { BedName }
+import ../notes { Note }
+import ../setter
+import ../test_helpers/beds { window_1 }
+import ../test_helpers/shown { pairs_of, penciled, red_line, text_of }
+import ../test_helpers/steps { fill, follow_hints, suppose }
+import ../wording
 
 with test_tabs
 
@@ -18,7 +18,7 @@ fn heights(tab: BrowserTab) -> Text {
   ["A3", "B2", "B3"].map(name => Text(pairs_of(tab, name)[3..])).join(" ")
 }
 
-test "case 1: a supposition is ruled out once its forced pencil breaks a rule" {
+test "a supposition is ruled out once its forced pencil breaks a rule" {
   set_time_limit(120s)
   tab = open_tab("/?bed=cloister-203")
   follow_hints(tab, 25)
@@ -43,7 +43,7 @@ test "case 1: a supposition is ruled out once its forced pencil breaks a rule" {
   expect penciled(tab) == "tt Tt Tt" and tab.is_visible("Rule it out")
 }
 
-test "case 3: a guess that breaks a rule doesn't rule out a true supposition" {
+test "a guess that breaks a rule doesn't rule out a true supposition" {
   tab = open_tab(window_1)
   suppose(tab, "A3", "Pp")
   fill(tab, "C1", "Pp")
@@ -54,7 +54,7 @@ test "case 3: a guess that breaks a rule doesn't rule out a true supposition" {
   expect pairs_of(tab, "A3") == "P? T?" and pairs_of(tab, "C1") == "P? T?" and red_line(tab) is none
 }
 
-test "case 4: later pencil can force earlier pencil, though half of it is a guess" {
+test "later pencil can force earlier pencil, though half of it is a guess" {
   tab = open_tab(window_1)
   suppose(tab, "B2", "Pp")
   fill(tab, "A3", "Pp")
@@ -67,7 +67,7 @@ test "case 4: later pencil can force earlier pencil, though half of it is a gues
   expect ["B2", "A2", "A3"].map(name => pairs_of(tab, name)) == ["PP tt", "?? ??", "P? T?"]
 }
 
-test "case 5: ruling out a supposition on an open pair inks what's left" {
+test "ruling out a supposition on an open pair inks what's left" {
   (supposed, left) = each(("TT", "?? ?t"), ("T?", "?? tt"))
   tab = open_tab(window_1)
   suppose(tab, "A2", supposed)
@@ -75,7 +75,7 @@ test "case 5: ruling out a supposition on an open pair inks what's left" {
   expect pairs_of(tab, "A2") == left and tab.count(css(".penciled")) == 0
 }
 
-test "case 5: Tt on an open pair can't be ruled out, and the card says why" {
+test "Tt on an open pair can't be ruled out, and the card says why" {
   tab = open_tab(window_1)
   suppose(tab, "A2", "Tt")
   expect not tab.is_visible("Rule it out")
@@ -83,7 +83,7 @@ test "case 5: Tt on an open pair can't be ruled out, and the card says why" {
     == "That breaks a rule, with no guessing. No note says “TT or tt”, so Tt can't be ruled out."
 }
 
-test "the card says so from the start, and still names pencil that isn't forced" {
+test "the card says at once that Pp on an open pair can't be ruled out, and names unforced pencil" {
   tab = open_tab(window_1)
   suppose(tab, "A2", "Pp")
   why = "No note says “PP or pp”, so Pp can't be ruled out."

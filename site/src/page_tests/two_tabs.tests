@@ -1,8 +1,9 @@
+// Two tabs that play in the same bed.
 import test_tabs { BrowserTab, open_tab }
-import ./test_helpers/beds { window_1 }
-import ./test_helpers/saves { put_save, save_of, with_more_ink }
-import ./test_helpers/shown { pairs_of }
-import ./test_helpers/steps { fill, fill_rest, suppose }
+import ../test_helpers/beds { window_1 }
+import ../test_helpers/saves { put_save, save_of, with_more_ink }
+import ../test_helpers/shown { pairs_of }
+import ../test_helpers/steps { fill, fill_rest, suppose }
 
 with test_tabs
 
@@ -105,7 +106,7 @@ test "what was meant for pencil never goes in ink, if another tab has just ended
   expect pairs_of(tab, "A2") == "PP ??" and not tab.is_visible("Drop it")
 }
 
-test "nor does a supposition, if another tab has just broken a rule" {
+test "a supposition never goes in ink, if another tab has just broken a rule" {
   tab = open_tab("/")
   fill(tab, "A2", "TT")
   broken = save_of(tab, "cottage-1")

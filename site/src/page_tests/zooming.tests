@@ -1,10 +1,10 @@
 // The keys in a bed that's zoomed in, or that a small window has scrolled away.
 import random
 import test_tabs { BrowserTab, css, open_tab, role, wait }
-import ./keys
-import ./test_helpers/geometry { is_within, window_of }
-import ./test_helpers/shown { pairs_of, plant, selected }
-import ./test_helpers/steps { choose, fill, select }
+import ../keys
+import ../test_helpers/geometry { is_within, window_of }
+import ../test_helpers/shown { pairs_of, plant, selected }
+import ../test_helpers/steps { choose, fill, select }
 
 with test_tabs
 

@@ -1,9 +1,9 @@
 // The words "A rule is broken", beside the count of blooms.
 import test_tabs { BrowserTab, css, open_tab }
-import ./test_helpers/beds { window_1, window_answer }
-import ./test_helpers/geometry { is_within, open_phone, window_of }
-import ./test_helpers/shown { text_of }
-import ./test_helpers/steps { choose, fill, fill_all, select, suppose }
+import ../test_helpers/beds { window_1, window_answer }
+import ../test_helpers/geometry { is_within, open_phone, window_of }
+import ../test_helpers/shown { text_of }
+import ../test_helpers/steps { choose, fill, fill_all, select, suppose }
 
 with test_tabs
 

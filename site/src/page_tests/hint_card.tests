@@ -1,7 +1,8 @@
+// Asking for a hint, reading it and following it. hints.tests has the reasoning behind it.
 import test_tabs { css, open_tab, wait }
-import ./keys
-import ./test_helpers/shown { pairs_of, penciled, pods_in, red_line, text_of }
-import ./test_helpers/steps { explain_what_if, fill, select }
+import ../keys
+import ../test_helpers/shown { pairs_of, penciled, pods_in, red_line, text_of }
+import ../test_helpers/steps { explain_what_if, fill, select }
 
 with test_tabs
 
@@ -84,7 +85,7 @@ test "a what-if is explained step by step, and the hints go on to the end of the
   expect text_of(tab, ".blooms") == "21 of 21 in bloom"
 }
 
-test "case 2: Show me pencils a what-if, and ruling it out writes what Write it in would have" {
+test "Show me pencils a what-if, and ruling it out writes what Write it in would have" {
   set_time_limit(120s)
   tab = open_tab("/?bed=cloister-203")
   explain_what_if(tab)

@@ -1,16 +1,16 @@
 // Reads whole beds back from the page, and compares them with what the README says should be drawn.
 // What's expected is worked out from the pods on the page, and never from the answer.
 import test_tabs { BrowserTab, css, open_tab }
-import ./bed { Spot }
-import ./board { Board }
-import ./clues { Count }
-import ./levels { BedName, Level, Number }
-import ./test_helpers/beds { scribbled }
-import ./test_helpers/plain
-import ./test_helpers/saves { put_save, save_with }
-import ./test_helpers/shown { pods_in, text_of }
-import ./test_helpers/sketch
-import ./wording
+import ../bed { Spot }
+import ../board { Board }
+import ../clues { Count }
+import ../levels { BedName, Level, Number }
+import ../test_helpers/beds { scribbled }
+import ../test_helpers/plain
+import ../test_helpers/saves { put_save, save_with }
+import ../test_helpers/shown { pods_in, text_of }
+import ../test_helpers/sketch
+import ../wording
 
 with test_tabs
 

@@ -1,9 +1,9 @@
 // The layout in windows of every shape, from 320 by 200 up.
 import test_tabs { BrowserTab, css, open_tab, wait }
-import ./test_helpers/beds { window_1, window_answer }
-import ./test_helpers/geometry { holds_whole_bed, is_within, open_phone, window_of }
-import ./test_helpers/shown { pairs_of }
-import ./test_helpers/steps { fill, fill_all, suppose }
+import ../test_helpers/beds { window_1, window_answer }
+import ../test_helpers/geometry { holds_whole_bed, is_within, open_phone, window_of }
+import ../test_helpers/shown { pairs_of }
+import ../test_helpers/steps { fill, fill_all, suppose }
 
 with test_tabs
 

@@ -1,10 +1,10 @@
 // What a screen reader is given. It may ignore capitals and punctuation, so these tests do too.
 import test_tabs { BrowserTab, css, open_tab }
-import ./genes { Gene }
-import ./notes { Note }
-import ./test_helpers/beds { window_1 }
-import ./test_helpers/shown { plant, text_of }
-import ./test_helpers/steps { fill, select, suppose }
+import ../genes { Gene }
+import ../notes { Note }
+import ../test_helpers/beds { window_1 }
+import ../test_helpers/shown { plant, text_of }
+import ../test_helpers/steps { fill, select, suppose }
 
 with test_tabs
 
@@ -114,7 +114,7 @@ test "no gene is given as bare letters in the bed, the choices, a message, a tri
   expect unspoken(tab) == []
 }
 
-test "nor in any hint of a bed, or the words of Show me once they've been saved" {
+test "no gene is given as bare letters in any hint of a bed, or in the saved words of Show me" {
   set_time_limit(5m)
   tab = open_tab("/?bed=cloister-203")
   var shown = 0
