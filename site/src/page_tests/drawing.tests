@@ -1,5 +1,5 @@
 // What the bed and the choices show as notes are written.
-import test_tabs { css, open_tab, role }
+import test_tabs { BrowserTab, css, open_tab, role, wait }
 import ../test_helpers/beds { cottage_answer }
 import ../test_helpers/shown { pairs_of, plant, pods_in, text_of }
 import ../test_helpers/steps { fill, fill_all, select }
@@ -100,4 +100,41 @@ test "the lines through the selected plant are lit" {
   select(tab, "B2")
   expect tab.attribute(css(".line.lit"), "aria-label")
     == "The line from A2 to C2 holds 2 weak color copies."
+}
+
+fn middle(tab: BrowserTab, selector: Str) -> (F64, F64) {
+  box = tab.bounding_box(css(selector))
+  (box.x + box.width / 2.0, box.y + box.height / 2.0)
+}
+
+test "a tag stands in line with the plants that it names" {
+  set_time_limit(120s)
+  tab = open_tab("/")
+  for (words, near, far) in [
+    ("Row C", "C2", "C1"), ("A2 to C2", "A2", "C2"), ("A1 to D1", "A1", "D1"),
+  ] {
+    (x, y) = middle(tab, ".line[aria-label*='{words}'] .tag")
+    (near_x, near_y) = middle(tab, "{plant(near)} .plot")
+    (far_x, far_y) = middle(tab, "{plant(far)} .plot")
+    turn = (near_y - y).atan2(near_x - x) - (far_y - y).atan2(far_x - x)
+    expect turn.sin().abs() < 0.02
+  }
+}
+
+test "a hint's ring goes round the pair that it's about" {
+  set_time_limit(120s)
+  tab = open_tab("/")
+  fill(tab, "C2", "Pp tt")
+  tab.click("Hint")
+  (x, y) = middle(tab, ".hinted")
+  (pod_x, pod_y) = middle(tab, "{plant("C2")} .pod:has([data-gene=height])")
+  expect (x - pod_x).abs() < 2.0 and (y - pod_y).abs() < 2.0
+}
+
+test "a tall plant stands well above a short one, and that above a seedling" {
+  set_time_limit(120s)
+  tab = open_tab("/")
+  wait(1s)
+  heights = ["A4", "A1", "A2"].map(name => tab.bounding_box(css("{plant(name)} .stem")).height)
+  expect heights[0] > heights[1] * 2.0 and heights[1] > heights[2]
 }

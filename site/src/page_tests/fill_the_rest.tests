@@ -142,3 +142,19 @@ test "in the largest bed, each line is filled in one press once its weak copies 
 
   expect presses > 5
 }
+
+test "Enter on Fill the rest fills one line, even if it's held, and the keys work after it" {
+  set_time_limit(120s)
+  tab = open_tab(window_1)
+  fill(tab, "A3", "Pp")
+  select(tab, "B2")
+  expect tab.bounding_boxes(css(".counts button")).size == 2
+  tab.focus(css(".counts li:first-child button"))
+  tab.key_down("enter")
+  tab.key_repeat("enter")
+  tab.key_up("enter")
+  expect pairs_of(tab, "A2") == "?? tt" and pairs_of(tab, "B2") == "P? tt"
+
+  for key in ["tab", "enter", "left", "2"] { tab.press(key) }
+  expect pairs_of(tab, "B2") == "PP tt" and pairs_of(tab, "B1") == "Pp T?"
+}

@@ -1,7 +1,7 @@
 // The "How to play" dialog, and the primer beside the bed.
 import test_tabs { css, open_tab }
 import ../test_helpers/beds { cottage_answer }
-import ../test_helpers/shown { pairs_of, pods_in }
+import ../test_helpers/shown { pods_in }
 import ../test_helpers/steps { fill_all }
 
 with test_tabs
@@ -15,16 +15,6 @@ test "the crossing bench shows every offspring that's possible" {
   tab.click("Left parent weak p, weak p")
   tab.click("Right parent strong P, strong P")
   expect pods_in(tab, ".offspring") == "Pp"
-}
-
-test "keys don't reach the bed while the help is open" {
-  tab = open_tab("/")
-  tab.click("How to play")
-  tab.press("1")
-  tab.press("escape")
-  expect pairs_of(tab, "A1") == "P? tt"
-  tab.press("1")
-  expect pairs_of(tab, "A1") == "PP tt"
 }
 
 test "the primer stays until a first bed is solved" {

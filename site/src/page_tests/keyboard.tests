@@ -1,9 +1,10 @@
 // What the keys do, wherever the focus is.
-import test_tabs { BrowserTab, css, open_tab }
+import test_tabs { BrowserTab, css, open_tab, wait }
 import ../keys
-import ../test_helpers/beds { cottage_answer }
-import ../test_helpers/shown { pairs_of, plant, pods_in, text_of }
-import ../test_helpers/steps { fill, fill_all }
+import ../test_helpers/beds { cottage_answer, window_1 }
+import ../test_helpers/geometry { scale }
+import ../test_helpers/shown { pairs_of, plant, pods_in, selected, text_of }
+import ../test_helpers/steps { fill, fill_all, select }
 
 with test_tabs
 
@@ -112,4 +113,67 @@ test "a stray key can't spoil a solved bed" {
   fill_all(tab, cottage_answer)
   for key in ["1", "backspace", "h"] { tab.press(key) }
   expect text_of(tab, ".blooms") == "10 of 10 in bloom" and tab.count(css(".hint")) == 0
+}
+
+test "the keys still work once the What if? button has been disabled under the focus" {
+  set_time_limit(120s)
+  tab = open_tab(window_1)
+  select(tab, "A2")
+  tab.click("What if?")
+  for key in ["4", "8"] { tab.press(key) }
+  expect pairs_of(tab, "A2") == "P? tt" and tab.bounding_boxes(css(".bed .penciled")).size == 2
+}
+
+test "wherever Tab stops, the arrows and digits do the same" {
+  set_time_limit(5m)
+
+  // A link that names no bed brings a toast, which is drawn apart from the rest.
+  tab = open_tab("/?bed=moon-1")
+  tab.click("Zoom in")
+  wait(500ms)
+  var has_seen_toast = false
+  for stop in 0..30 {
+    (key, next) = [("left", "B1"), ("right", "B3"), ("up", "A2"), ("down", "C1")][stop % 4]
+    select(tab, "B2")
+    tab.focus(css(".current"))
+    for _ in 0..stop { tab.press("tab") }
+    has_seen_toast = tab.is_focused("Dismiss")
+    for digit in ["2", "7"] { tab.press(digit) }
+    expect pairs_of(tab, "B2") == "Pp Tt"
+    for digit in ["4", "9", "0"] { tab.press(digit) }
+    expect pairs_of(tab, "B2") == "P? T?"
+    tab.press(key)
+    expect selected(tab) == next and scale(tab) == 2.0
+    if has_seen_toast { break }
+  }
+
+  expect has_seen_toast
+}
+
+test "a key acts once after a click on plain text, or on a button that's then gone or disabled" {
+  set_time_limit(120s)
+
+  // The link names no bed, so there's a toast to dismiss.
+  tab = open_tab("/?bed=moon-1")
+  fill(tab, "A2", "TT")
+  ways: List<List<Text>> = [
+    [css("h1")],
+    ["Undo"],
+    ["Dismiss"],
+    ["Hint", "Close"],
+    ["How to play", "Back to the garden"],
+  ]
+  for target in each(ways) { tab.click(target) }
+  for key in ["2", "right"] { tab.press(key) }
+  expect pairs_of(tab, "A2").starts_with("Pp") and selected(tab) == "A3" and scale(tab) == 1.0
+}
+
+test "keys don't reach the bed while the help is open" {
+  tab = open_tab("/")
+  tab.click("How to play")
+  tab.press("1")
+  tab.press("escape")
+  expect pairs_of(tab, "A1") == "P? tt"
+  tab.press("1")
+  expect pairs_of(tab, "A1") == "PP tt"
 }

@@ -1,9 +1,9 @@
-// The layout in windows of every shape, from 320 by 200 up.
+// The layout on a phone, and in windows of every shape from 320 by 200 up.
 import test_tabs { BrowserTab, css, open_tab, wait }
 import ../test_helpers/beds { window_1, window_answer }
-import ../test_helpers/geometry { holds_whole_bed, is_within, open_phone, window_of }
-import ../test_helpers/shown { pairs_of }
-import ../test_helpers/steps { fill, fill_all, suppose }
+import ../test_helpers/geometry { bottom, holds_whole_bed, is_within, open_phone, window_of }
+import ../test_helpers/shown { pairs_of, plant }
+import ../test_helpers/steps { explain_what_if, fill, fill_all, select, suppose }
 
 with test_tabs
 
@@ -94,4 +94,62 @@ test "in the smallest windows, each card's and each dialog's buttons can be pres
   expect has_room_for_bed(tab) and not scrolls_sideways(tab)
   tab.click("Sow another")
   expect tab.address() == "/?bed=window-2"
+}
+
+test "on a phone, the whole bed and its controls are in sight together" {
+  set_time_limit(120s)
+  tab = open_phone("/?bed=abbey-1")
+  expect not tab.overflows_horizontally(css("html"))
+  (lawn, tools) = (tab.bounding_box(css(".lawn")), tab.bounding_box(css(".tools")))
+  expect bottom(tab.bounding_box(css(plant("G1")))) < bottom(lawn) and bottom(tools) <= 780.0
+  expect tab.bounding_box(css(".bed")).width == 390.0
+
+  tab.click("How to play")
+  expect not tab.overflows_horizontally(css("dialog"))
+}
+
+fn are_in_sight(tab: BrowserTab, selector: Str) -> Bool {
+  (boxes, panel) = (tab.bounding_boxes(css(selector)), tab.bounding_box(css("aside")))
+  bottom(panel) <= 780.0 and not boxes.is_empty() and boxes.all(box => is_within(box, panel))
+}
+
+test "on a phone, the choices stay in sight with a trial's card and its endings" {
+  set_time_limit(120s)
+  tab = open_phone(window_1)
+  suppose(tab, "B2", "Pp")
+  for (name, pair) in [("A3", "Pp"), ("A2", "PP")] {
+    fill(tab, name, pair)
+    expect are_in_sight(tab, ".choice") and are_in_sight(tab, ".trial h3, .trial button")
+  }
+
+  expect tab.is_visible("Rule it out") and not tab.overflows_horizontally(css("aside"))
+}
+
+test "on a phone, Show me brings its words into sight with the choices" {
+  set_time_limit(5m)
+  tab = open_phone("/?bed=cloister-203")
+  explain_what_if(tab)
+  tab.click("Show me")
+  wait(1s)
+  expect are_in_sight(tab, ".words, #rule-out") and are_in_sight(tab, ".choice")
+  tab.click("Rule it out")
+  wait(1s)
+  expect are_in_sight(tab, ".picker")
+}
+
+test "on a phone, Fill the rest is easy to tap, and the list fits and stays put" {
+  set_time_limit(120s)
+  (width, height) = each((390, 780), (360, 740), (320, 640), (780, 390))
+  tab = open_phone(window_1)
+  tab.resize(width, height)
+  fill(tab, "A3", "Pp")
+  select(tab, "B2")
+  (buttons, rows) = (css(".counts button"), css(".counts li"))
+  expect tab.bounding_boxes(buttons).map(box => min(box.width, box.height) >= 44.0) == [true, true]
+  expect ["html", "aside", ".counts"].all(part => not tab.overflows_horizontally(css(part)))
+
+  before = tab.bounding_boxes(rows).map(box => box.height)
+  tab.tap(css(".counts li:first-child button"))
+  expect pairs_of(tab, "A2") == "?? tt"
+  expect tab.bounding_boxes(rows).map(box => box.height) == before
 }

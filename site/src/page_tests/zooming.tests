@@ -1,10 +1,12 @@
-// The keys in a bed that's zoomed in, or that a small window has scrolled away.
+// Zooming and sliding the bed, and how keys keep the selected plant in sight.
 import random
 import test_tabs { BrowserTab, css, open_tab, role, wait }
 import ../keys
-import ../test_helpers/geometry { is_within, window_of }
+import ../levels { Level }
+import ../test_helpers/geometry { bottom, holds_whole_bed, is_within, open_phone, scale, window_of }
+import ../test_helpers/plain
 import ../test_helpers/shown { pairs_of, plant, selected }
-import ../test_helpers/steps { choose, fill, select }
+import ../test_helpers/steps { choose, select }
 
 with test_tabs
 
@@ -15,11 +17,6 @@ fn open_zoomed_in(name: Str) -> BrowserTab {
   tab.click("Zoom in")
   wait(1s)
   tab
-}
-
-fn scale(tab: BrowserTab) -> F64 {
-  (tab.bounding_box(css(".bed")).width / tab.bounding_box(css(".lawn")).width * 100.0).round()
-    / 100.0
 }
 
 fn is_in_frame(tab: BrowserTab, name: Str) -> Bool {
@@ -54,32 +51,6 @@ test "a digit brings the plant that it writes on into sight" {
   expect pairs_of(tab, "G1") == "Pp ??" and is_in_frame(tab, "G1") and scale(tab) == 2.0
 }
 
-test "wherever Tab stops, the arrows and digits do the same" {
-  set_time_limit(5m)
-
-  // A link that names no bed brings a toast, which is drawn apart from the rest.
-  tab = open_tab("/?bed=moon-1")
-  tab.click("Zoom in")
-  wait(500ms)
-  var has_seen_toast = false
-  for stop in 0..30 {
-    (key, next) = [("left", "B1"), ("right", "B3"), ("up", "A2"), ("down", "C1")][stop % 4]
-    select(tab, "B2")
-    tab.focus(css(".current"))
-    for _ in 0..stop { tab.press("tab") }
-    has_seen_toast = tab.is_focused("Dismiss")
-    for digit in ["2", "7"] { tab.press(digit) }
-    expect pairs_of(tab, "B2") == "Pp Tt"
-    for digit in ["4", "9", "0"] { tab.press(digit) }
-    expect pairs_of(tab, "B2") == "P? T?"
-    tab.press(key)
-    expect selected(tab) == next and scale(tab) == 2.0
-    if has_seen_toast { break }
-  }
-
-  expect has_seen_toast
-}
-
 test "each arrow and digit plays while the garden has the focus, where + and - still zoom" {
   set_time_limit(5m)
   (played, focused) = (open_zoomed_in("C4"), open_tab("/?bed=abbey-1", browser: "other"))
@@ -96,24 +67,6 @@ test "each arrow and digit plays while the garden has the focus, where + and - s
 
   wait(1s)
   expect scale(focused) == zoomed
-}
-
-test "a key acts once after a click on plain text, or on a button that's then gone or disabled" {
-  set_time_limit(120s)
-
-  // The link names no bed, so there's a toast to dismiss.
-  tab = open_tab("/?bed=moon-1")
-  fill(tab, "A2", "TT")
-  ways: List<List<Text>> = [
-    [css("h1")],
-    ["Undo"],
-    ["Dismiss"],
-    ["Hint", "Close"],
-    ["How to play", "Back to the garden"],
-  ]
-  for target in each(ways) { tab.click(target) }
-  for key in ["2", "right"] { tab.press(key) }
-  expect pairs_of(tab, "A2").starts_with("Pp") and selected(tab) == "A3" and scale(tab) == 1.0
 }
 
 fn selected_with_pairs(tab: BrowserTab) -> (Text, Text) {
@@ -194,4 +147,84 @@ test "the view stays for a digit on a plant in sight, a key that writes nothing,
   wait(1s)
   expect pairs_of(tab, "C4") == "?? ??" and not is_in_frame(tab, "C4")
   expect tab.bounding_box(css(".soil")) == dragged
+}
+
+test "a bed that's zoomed in still takes taps and keys, and stays zoomed in" {
+  set_time_limit(120s)
+  tab = open_phone("/?bed=abbey-1")
+  tab.click("Zoom in")
+  wait(1s)
+  width = tab.bounding_box(css(".soil")).width
+  tab.tap(css(plant("C3")))
+  tab.press("right")
+  tab.press("0")
+  wait(1s)
+  expect selected(tab) == "C4" and pairs_of(tab, "C4") == "?? ?t"
+  expect (tab.bounding_box(css(".soil")).width - width).abs() < 1.0
+}
+
+test "an arrow key leaves the bed where it is when it isn't zoomed in" {
+  set_time_limit(120s)
+  tab = open_tab("/?bed=abbey-1")
+  before = tab.bounding_box(css(".soil"))
+  tab.press("right")
+  wait(1s)
+  expect selected(tab) == "A2" and tab.bounding_box(css(".soil")) == before
+}
+
+test "the arrows keep the selected plant in sight when the bed is zoomed in" {
+  set_time_limit(120s)
+  tab = open_tab("/?bed=abbey-1")
+  tab.click("Zoom in")
+  for _ in 0..6 { tab.press("down") }
+  wait(1s)
+  (tip, lawn) = (tab.bounding_box(css(plant("G1"))), tab.bounding_box(css(".lawn")))
+  expect selected(tab) == "G1" and lawn.y <= tip.y and bottom(tip) <= bottom(lawn) + 1.0
+}
+
+// The keys that visit every plant, by going along each row and back along the next.
+fn tour(rows: Int) -> List<Text> {
+  var keys = List<Text>()
+  for row in 0..rows {
+    if row > 0 { keys.push("down") }
+    for _ in 1..rows - row {
+      keys.push(if row % 2 == 0 { "right" } else { "left" })
+    }
+  }
+
+  keys
+}
+
+test "in any window and at any zoom, the arrows show each plant, and hide no more than they must" {
+  set_time_limit(5m)
+  (width, height) = each((1280, 800), (2560, 900), (900, 1400), (390, 780))
+  level = each(Level.window, Level.abbey)
+  tab = open_tab("/?bed={level.name}-1")
+  tab.resize(width, height)
+  tab.set_frame_rate(4)
+  zooms = each(0..=2)
+  for _ in 0..zooms { tab.click("Zoom in") }
+
+  frame = tab.bounding_box(css(".lawn"))
+  var visited = Set<Text>()
+  for key in ["left"] + tour(level.rows) {
+    tab.press(key)
+    wait(1s)
+    name = selected(tab)
+    visited.add(name)
+    expect is_within(tab.bounding_box(css("{plant(name)} .plot")), frame)
+    expect is_within(frame, tab.bounding_box(css(".bed")))
+    if zooms == 0 { expect holds_whole_bed(tab) }
+  }
+
+  expect visited.size == plain.plants_of(level.rows).size
+}
+
+test "a double click on a plant only selects it" {
+  set_time_limit(120s)
+  tab = open_tab("/")
+  width = tab.bounding_box(css(".soil")).width
+  tab.double_click(css(plant("B2")))
+  wait(1s)
+  expect selected(tab) == "B2" and tab.bounding_box(css(".soil")).width == width
 }

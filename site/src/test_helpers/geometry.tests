@@ -27,3 +27,9 @@ pub fn holds_whole_bed(tab: BrowserTab) -> Bool {
   frame = tab.bounding_box(css(".lawn"))
   tab.bounding_boxes(css(".bed .plot, .bed .tag")).all(box => is_within(box, frame))
 }
+
+// How far the bed is zoomed in, to two places.
+pub fn scale(tab: BrowserTab) -> F64 {
+  (tab.bounding_box(css(".bed")).width / tab.bounding_box(css(".lawn")).width * 100.0).round()
+    / 100.0
+}
