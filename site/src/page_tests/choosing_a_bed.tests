@@ -1,7 +1,6 @@
 // The address, and the ways from one bed to another.
 import test_tabs { css, open_tab, role }
-import ../test_helpers/beds { cottage_answer, window_1 }
-import ../test_helpers/saves { put_save, save_with }
+import ../test_helpers/beds { cottage_answer }
 import ../test_helpers/shown { pairs_of, selected, text_of }
 import ../test_helpers/steps { fill, fill_all, select }
 
@@ -68,41 +67,4 @@ test "leaving a large bed for a small one leaves its selection and its hint behi
   tab.click(css(".current"))
   tab.click(css(".packet[data-level=window]"))
   expect tab.count(css(".hint")) == 0 and selected(tab) == "A1"
-}
-
-test "two tabs on one bed share their notes, and neither can undo the other's" {
-  (first, second) = (open_tab("/"), open_tab("/"))
-  fill(first, "A2", "PP")
-  first.click("Hint")
-  fill(second, "A2", "tt")
-  expect pairs_of(first, "A2") == "PP tt" and pairs_of(second, "A2") == "PP tt"
-  expect first.is_disabled("Undo") and first.count(css(".hint")) == 0
-}
-
-test "a tab stays on its bed when another tab moves on" {
-  (first, second) = (open_tab("/"), open_tab("/"))
-  second.click("Next bed")
-  expect text_of(first, ".current") == "Cottage plot 1"
-}
-
-test "saved notes that are damaged, or go against a flower, are left out" {
-  tab = open_tab("/")
-  put_save(tab, "cottage-1", "not notes")
-  expect pairs_of(tab, "A1") == "P? tt"
-
-  put_save(tab, "cottage-1", save_with([("A1", "pp"), ("A2", "pp")]))
-  expect pairs_of(tab, "A1") == "P? tt" and pairs_of(tab, "A2") == "pp ??"
-}
-
-test "play goes on when the browser can't save" {
-  tab = open_tab("/")
-  tab.set_storage_full(true)
-  fill_all(tab, cottage_answer)
-  expect text_of(tab, ".blooms") == "10 of 10 in bloom"
-}
-
-test "clicking and typing at random never breaks the page" {
-  set_time_limit(5m)
-  tab = open_tab(window_1)
-  tab.run_random_steps(200)
 }

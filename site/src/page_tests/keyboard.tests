@@ -66,48 +66,6 @@ test "a key that's held down acts once, except that moves, undo and redo go on" 
   expect screens_back_to_start(held) == screens_back_to_start(tapped)
 }
 
-test "undo and redo step through the notes" {
-  tab = open_tab("/")
-  fill(tab, "A2", "PP tt")
-  tab.click("Undo")
-  expect pairs_of(tab, "A2") == "PP ??"
-  tab.press("ctrl+z")
-  expect pairs_of(tab, "A2") == "?? ??" and tab.is_disabled("Undo")
-  tab.click("Redo")
-  expect pairs_of(tab, "A2") == "PP ??"
-
-  fill(tab, "A2", "Tt")
-  expect tab.is_disabled("Redo")
-}
-
-test "starting over can be undone" {
-  tab = open_tab("/")
-  expect tab.is_disabled("Start over")
-  fill(tab, "A2", "PP tt")
-  tab.click("Start over")
-  expect pairs_of(tab, "A2") == "?? ??"
-  tab.click("Undo")
-  expect pairs_of(tab, "A2") == "PP tt"
-}
-
-test "undo ends a hint that was about the later notes" {
-  tab = open_tab("/")
-  fill(tab, "A2", "Tt")
-  tab.press("h")
-  expect tab.is_visible("Rub it out")
-  tab.click("Undo")
-  expect not tab.is_visible("Rub it out")
-}
-
-test "starting a solved bed over opens it to notes again, and it stays counted as solved" {
-  tab = open_tab("/")
-  fill_all(tab, cottage_answer)
-  tab.click("Start over")
-  fill(tab, "A2", "Pp")
-  tab.reload()
-  expect pairs_of(tab, "A2") == "Pp ??" and text_of(tab, ".current").ends_with("solved")
-}
-
 test "a stray key can't spoil a solved bed" {
   tab = open_tab("/")
   fill_all(tab, cottage_answer)

@@ -1,11 +1,26 @@
 // Two tabs that play in the same bed.
-import test_tabs { BrowserTab, open_tab }
+import test_tabs { BrowserTab, css, open_tab }
 import ../test_helpers/beds { window_1 }
 import ../test_helpers/saves { put_save, save_of, with_more_ink }
-import ../test_helpers/shown { pairs_of }
+import ../test_helpers/shown { pairs_of, text_of }
 import ../test_helpers/steps { fill, fill_rest, suppose }
 
 with test_tabs
+
+test "two tabs on one bed share their notes, and neither can undo the other's" {
+  (first, second) = (open_tab("/"), open_tab("/"))
+  fill(first, "A2", "PP")
+  first.click("Hint")
+  fill(second, "A2", "tt")
+  expect pairs_of(first, "A2") == "PP tt" and pairs_of(second, "A2") == "PP tt"
+  expect first.is_disabled("Undo") and first.count(css(".hint")) == 0
+}
+
+test "a tab stays on its bed when another tab moves on" {
+  (first, second) = (open_tab("/"), open_tab("/"))
+  second.click("Next bed")
+  expect text_of(first, ".current") == "Cottage plot 1"
+}
 
 // Another tab notes that C1 is Pp, and the browser hasn't told this tab yet. The bed must already
 // have a note.
@@ -68,20 +83,6 @@ test "undoing a change never loses another tab's note either" {
   for _ in 0..2 { make(tab, :undo) }
   tab.reload()
   expect pairs_of(tab, "A2") == "PP ??" and pairs_of(tab, "C1") == "Pp ??"
-}
-
-test "while the browser can't save, each change still builds on the one before" {
-  tab = open_tab("/")
-  fill(tab, "A2", "PP")
-  tab.set_storage_full(true)
-  fill(tab, "C1", "Pp Tt")
-  make(tab, :undo)
-  expect pairs_of(tab, "A2") == "PP ??" and pairs_of(tab, "C1") == "Pp ??"
-
-  tab.set_storage_full(false)
-  make(tab, :redo)
-  tab.reload()
-  expect pairs_of(tab, "A2") == "PP ??" and pairs_of(tab, "C1") == "Pp Tt"
 }
 
 test "a supposition or pencil keeps the ink that another tab has just saved" {

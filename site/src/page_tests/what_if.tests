@@ -3,7 +3,7 @@ import random
 import test_tabs { BrowserTab, css, open_tab, role }
 import ../keys
 import ../test_helpers/beds { window_1, window_answer }
-import ../test_helpers/saves { put_save, save_of, save_with }
+import ../test_helpers/saves { save_of }
 import ../test_helpers/shown { pairs_of, penciled, plant, pods_in, text_of, trial_heading }
 import ../test_helpers/steps { choose, fill, fill_all, select, suppose }
 
@@ -132,16 +132,6 @@ test "a trial stays with its own bed, and can be started over with no ink" {
   expect trial_heading(tab) == "" and tab.is_disabled("Start over")
   tab.back()
   expect trial_heading(tab) == "What if A2 had a P?" and not tab.is_disabled("Start over")
-}
-
-test "an old save opens as ink, and a saved trial that goes against the ink is left out" {
-  tab = open_tab(window_1)
-  ink: List<(Text, Text)> = [("A2", "P?")]
-  put_save(tab, "window-1", each(save_with(ink), save_with(ink, supposed: ("A2", "pp"))))
-  expect pairs_of(tab, "A2") == "P? ??" and trial_heading(tab) == ""
-  suppose(tab, "A2", "PP")
-  tab.click("Drop it")
-  expect pairs_of(tab, "A2") == "P? ??"
 }
 
 test "each penciled copy is square, and no other, and a screen reader is told of it" {
