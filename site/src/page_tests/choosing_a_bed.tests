@@ -2,7 +2,7 @@
 import test_tabs { css, open_tab, role }
 import ../test_helpers/beds { cottage_answer }
 import ../test_helpers/shown { pairs_of, selected, text_of }
-import ../test_helpers/steps { fill, fill_all, select }
+import ../test_helpers/steps { fill, fill_all, select, solve_by_hints }
 
 with test_tabs
 
@@ -58,6 +58,23 @@ test "Sow another leads to the next bed that isn't solved" {
   fill_all(tab, cottage_answer)
   tab.click("Sow another")
   expect text_of(tab, ".current") == "Cottage plot 3"
+}
+
+test "a level's last bed has no next one, and leads only to a larger bed" {
+  set_time_limit(120s)
+  tab = open_tab("/?bed=window-9999")
+  expect tab.is_disabled("Next bed")
+  solve_by_hints(tab)
+  expect not tab.is_visible("Sow another")
+  tab.click("Try a larger bed")
+  expect tab.address() == "/?bed=cottage-1"
+}
+
+test "a bed of the largest level leads only to another like it" {
+  set_time_limit(5m)
+  tab = open_tab("/?bed=abbey-1")
+  solve_by_hints(tab)
+  expect tab.is_visible("Sow another") and not tab.is_visible("Try a larger bed")
 }
 
 test "leaving a large bed for a small one leaves its selection and its hint behind" {

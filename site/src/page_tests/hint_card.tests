@@ -44,6 +44,15 @@ test "a hint stays while the player looks around, and goes when the notes change
   expect tab.is_visible("Tell me more")
 }
 
+test "Escape closes a hint and writes nothing, and the next hint starts again" {
+  tab = open_tab(window_1)
+  for button in ["Hint", "Tell me more"] { tab.click(button) }
+  tab.press("escape")
+  expect tab.count(css(".hint, .hinted")) == 0 and tab.is_disabled("Undo")
+  tab.press("h")
+  expect text_of(tab, ".hint p") == "Compare the color of B1 with its parents'."
+}
+
 test "only H and the Hint button bring a hint, even with a wrong note on the bed" {
   set_time_limit(120s)
   tab = open_tab("/")

@@ -1,9 +1,9 @@
 // What the keys do, wherever the focus is.
-import test_tabs { BrowserTab, css, open_tab, wait }
+import test_tabs { BrowserTab, css, open_tab, role, wait }
 import ../keys
 import ../test_helpers/beds { cottage_answer, window_1 }
 import ../test_helpers/geometry { scale }
-import ../test_helpers/shown { pairs_of, plant, pods_in, selected, text_of }
+import ../test_helpers/shown { is_supposing, pairs_of, plant, pods_in, selected, text_of }
 import ../test_helpers/steps { fill, fill_all, select }
 
 with test_tabs
@@ -134,4 +134,36 @@ test "keys don't reach the bed while the help is open" {
   expect pairs_of(tab, "A1") == "P? tt"
   tab.press("1")
   expect pairs_of(tab, "A1") == "PP tt"
+}
+
+test "after a visit to other beds, a key acts once, and only on the bed that's open" {
+  tab = open_tab(window_1)
+  for link in ["Next bed", "Previous bed", "Next bed"] { tab.click(link) }
+  for key in ["right", "2"] { tab.press(key) }
+  expect tab.address() == "/?bed=window-2"
+  expect selected(tab) == "A2" and pairs_of(tab, "A2") == "Pp T?"
+
+  tab.click("Previous bed")
+  expect selected(tab) == "A1" and pairs_of(tab, "A2") == "?? ??" and tab.is_disabled("Start over")
+}
+
+test "a digit or an arrow does nothing with Ctrl or Alt" {
+  tab = open_tab(window_1)
+  select(tab, "A2")
+  for key in ["ctrl+2", "alt+2", "ctrl+0", "ctrl+right"] {
+    tab.press(key)
+    expect selected(tab) == "A2" and pairs_of(tab, "A2") == "?? ??" and tab.is_disabled("Undo")
+  }
+}
+
+test "keys don't reach the bed while the chooser is open" {
+  tab = open_tab(window_1)
+  select(tab, "A2")
+  tab.click(css(".current"))
+  expect tab.is_visible(role(:dialog, "Choose a garden"))
+  for key in ["2", "right", "h", "w", "escape"] { tab.press(key) }
+  expect tab.count(role(:dialog)) == 0 and selected(tab) == "A2" and pairs_of(tab, "A2") == "?? ??"
+  expect tab.count(css(".hint")) == 0 and not is_supposing(tab)
+  tab.press("2")
+  expect pairs_of(tab, "A2") == "Pp ??"
 }

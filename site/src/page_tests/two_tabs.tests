@@ -38,6 +38,14 @@ test "a new note keeps one from another tab that this tab hadn't heard of" {
   expect pairs_of(tab, "A2") == "PP tt" and pairs_of(tab, "C1") == "Pp ??"
 }
 
+test "choosing a note that another tab has just written, unseen, doesn't rub it out" {
+  tab = open_tab("/")
+  fill(tab, "A2", "PP")
+  write_unheard(tab)
+  fill(tab, "C1", "Pp")
+  expect pairs_of(tab, "C1") == "Pp ??"
+}
+
 type Change = choose | rub_out | follow_hint | undo | redo | start_over
 
 // It presses keys where it can, since a button may be disabled.

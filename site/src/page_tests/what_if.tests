@@ -4,7 +4,9 @@ import test_tabs { BrowserTab, css, open_tab, role }
 import ../keys
 import ../test_helpers/beds { window_1, window_answer }
 import ../test_helpers/saves { save_of }
-import ../test_helpers/shown { pairs_of, penciled, plant, pods_in, text_of, trial_heading }
+import ../test_helpers/shown {
+  is_supposing, pairs_of, penciled, plant, pods_in, text_of, trial_heading,
+}
 import ../test_helpers/steps { choose, fill, fill_all, select, suppose }
 
 with test_tabs
@@ -35,11 +37,21 @@ test "while What if? waits for a supposition, no key changes the ink or brings a
   expect pairs_of(tab, "A2") == "P? ??"
     and trial_heading(tab) == ""
     and tab.count(css(".hint")) == 0
-  expect tab.attribute(css("#what-if"), "aria-pressed") == "true"
+  expect is_supposing(tab)
 
   tab.click("Undo")
-  expect pairs_of(tab, "A2") == "?? ??"
-    and tab.attribute(css("#what-if"), "aria-pressed") == "false"
+  expect pairs_of(tab, "A2") == "?? ??" and not is_supposing(tab)
+}
+
+test "Start over ends the wait for a supposition, so the next note is ink" {
+  tab = open_tab(window_1)
+  fill(tab, "A2", "P?")
+  tab.click("What if?")
+  expect is_supposing(tab)
+  tab.click("Start over")
+  expect not is_supposing(tab)
+  fill(tab, "A2", "Pp")
+  expect pairs_of(tab, "A2") == "Pp ??" and penciled(tab) == "" and tab.count(css(".trial")) == 0
 }
 
 test "pencil only adds, and Start over clears ink and trial in one step" {
@@ -93,7 +105,7 @@ test "no trial is offered while the ink breaks a rule" {
   fill(tab, "A2", "TT")
   expect tab.attribute(css(plant("B2")), "data-growth") == "wilted" and tab.is_disabled("What if?")
   tab.press("w")
-  expect tab.attribute(css("#what-if"), "aria-pressed") == "false"
+  expect not is_supposing(tab)
   tab.click("Undo")
   expect not tab.is_disabled("What if?")
 }

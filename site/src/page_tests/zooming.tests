@@ -42,6 +42,21 @@ test "the arrows and digits still play after a click on the grass, or a drag" {
   expect pairs_of(tab, "C4") == "?? ??" and scale(tab) == 2.0
 }
 
+test "Shift with an arrow slides the garden that has the focus, and the arrow alone selects" {
+  set_time_limit(120s)
+  tab = open_zoomed_in("C4")
+  tab.resize(1280, 800)
+  drag_grass(tab, 0.0, 0.0)
+  before = tab.bounding_box(css(".soil"))
+  tab.press("shift+left")
+  wait(1s)
+  after = tab.bounding_box(css(".soil"))
+  expect after.x > before.x + 1.0 and after.y == before.y
+  expect scale(tab) == 2.0 and selected(tab) == "C4"
+  tab.press("left")
+  expect selected(tab) == "C3"
+}
+
 test "a digit brings the plant that it writes on into sight" {
   set_time_limit(120s)
   tab = open_zoomed_in("G1")

@@ -38,3 +38,10 @@ pub fn selected(tab: BrowserTab) -> Text { text_of(tab, ".planting[aria-pressed=
 pub fn penciled(tab: BrowserTab) -> Text { pods_in(tab, ".bed", pod: ".penciled") }
 
 pub fn trial_heading(tab: BrowserTab) -> Text { text_of(tab, ".trial h3") }
+
+// Whether "What if?" is waiting for its supposition.
+pub fn is_supposing(tab: BrowserTab) -> Bool {
+  pressed = tab.attribute(css("#what-if"), "aria-pressed")
+  expect pressed == "true" or pressed == "false"
+  pressed == "true"
+}

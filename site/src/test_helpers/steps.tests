@@ -42,6 +42,10 @@ pub fn follow_hints(tab: BrowserTab, hints: Int) {
   }
 }
 
+pub fn solve_by_hints(tab: BrowserTab) {
+  while not tab.is_disabled("Hint") { follow_hints(tab, 1) }
+}
+
 // Opens cloister-203's first what-if as far as its explanation.
 pub fn explain_what_if(tab: BrowserTab) {
   follow_hints(tab, 25)
