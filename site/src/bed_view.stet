@@ -1,5 +1,4 @@
 // Draws the whole bed: its soil, its plants with their pairs, and the tags on its lines.
-import page { Rect }
 import ./bed { Line, Site, Spot }
 import ./bees { Bees }
 import ./board { Board }
@@ -52,27 +51,7 @@ pub view BedView(board: Board, ink: Board, selected: Spot, hinted: [Site], on.se
   </svg>
 }
 
-fn plant_id(spot: Spot) -> HtmlName { "plant-{spot.row}-{spot.place}" }
-
-pub fn focus_plant(spot: Spot) { Window.focus(plant_id(spot)) }
-
-pub fn scroll_to_plant(spot: Spot) { Window.scroll_into_view(plant_id(spot)) }
-
-// The part of the <svg> that a plant takes up, from 0 to 1 each way. It has to be measured, since
-// the <svg> has the window's shape, and the bed takes up only the middle of it.
-pub fn place_of(spot: Spot) -> Rect { share_of(".bed", "#{plant_id(spot)} .plot") }
-
-// Where one element is on another, in shares of that one's width and height.
-pub fn share_of(outer: Str, inner: Str) -> Rect {
-  whole = page.rect(outer) else panic("the garden isn't drawn")
-  part = page.rect(inner) else panic("the garden isn't drawn")
-  Rect {
-    x: (part.x - whole.x) / whole.width,
-    y: (part.y - whole.y) / whole.height,
-    width: part.width / whole.width,
-    height: part.height / whole.height,
-  }
-}
+pub fn plant_id(spot: Spot) -> HtmlName { "plant-{spot.row}-{spot.place}" }
 
 view Planting(board: Board, ink: Board, spot: Spot, is_selected: Bool, on.select) {
   live root = layout.root(spot)

@@ -1,14 +1,14 @@
 // The screen for one bed: its drawing, and the controls beside it.
 import browser
 import icons { Icon }
-import page { Rect }
+import page
 import extra/zoomable { Zoom, Zoomable }
 import widgets/shortcuts
-import ./bed { Spot, Way }
-import ./bed_view { BedView, focus_plant, place_of, scroll_to_plant, share_of }
+import ./bed { Way }
+import ./bed_view { BedView }
 import ./cards { Blooms, CountsThrough, HintCard, Problem, Solved, TrialCard, show_first_line }
 import ./chooser { Onward }
-import ./genes { Gene }
+import ./framing { framing }
 import ./help { Primer }
 import ./keys { Action }
 import ./levels { BedName }
@@ -21,13 +21,11 @@ pub view Play(name: BedName, children: view()) {
   live game = session(name)
   var listener = shortcuts.Listener()
   var zoom = Zoom.new()
-  live selection = bed.sites_at([@game.selected], Gene.all)
-    .map(site => (site, @game.board.notes.at(site), @game.ink.notes.at(site)))
+  live frame = framing(@game, @zoom, on.slide: @zoom = value)
 
   fn move(way: Way) {
     @game.move(way)
-    focus_plant(@game.selected)
-    if @zoom.scale > 1.0 { @zoom = turned_to(@game.selected, @zoom.scale) }
+    @frame.follow_move()
   }
 
   fn act(action: Action, is_repeat: Bool) {
@@ -53,7 +51,7 @@ pub view Play(name: BedName, children: view()) {
   fn catch_key(event: KeyboardEvent) {
     // When nothing has the focus, Stet sends the page a copy of the key, which may have come first.
     if event.default_prevented or page.exists("dialog[open]") { return }
-    follow_key(event.key)
+    @frame.follow_key(event.key)
     action = @listener.press(key_of(event), keys.commands()) else return
     if action is not :move(_) | :choose(_, _) { return }
     event.prevent_default()
@@ -61,25 +59,11 @@ pub view Play(name: BedName, children: view()) {
     act(action, event.repeat)
   }
 
-  // Shows the selected plant if the key that's on its way changes it, even by pressing a button.
-  // The page doesn't scroll away from such a button, which still has the focus.
-  action follow_key(key: Text) {
-    overlap if running
-
-    before = @selection
-    _ = await Window.next_frame()
-    if @selection == before { return }
-    (spot, is_zoomed) = (@game.selected, @zoom.scale > 1.0)
-    if is_zoomed and not is_framed(spot, @zoom) { @zoom = turned_to(spot, @zoom.scale) }
-    if key is "Enter" | " " { return }
-    if is_zoomed { Window.scroll_into_view("garden") } else { scroll_to_plant(spot) }
-  }
-
   fn listen() {
     document.on_keydown(event => catch_key(event), capture: true)
 
     // Space presses a button as it's let go.
-    document.on_keyup(event => if event.key == " " { follow_key(event.key) })
+    document.on_keyup(event => if event.key == " " { @frame.follow_key(event.key) })
   }
 
   <div class="page" on.mount={listen()} on.keydown={press(event)}>
@@ -109,31 +93,6 @@ fn key_of(event: KeyboardEvent) -> KeyEvent {
     alt: event.alt_key,
     meta: event.meta_key,
   }
-}
-
-// Whether all of a plant is in the frame and clear of its buttons. It goes by the Zoom, since the
-// drawing may still be gliding there.
-fn is_framed(spot: Spot, zoom: Zoom) -> Bool {
-  at = place_of(spot)
-  shown = Rect {
-    x: 0.5 + (at.x - zoom.x) * zoom.scale,
-    y: 0.5 + (at.y - zoom.y) * zoom.scale,
-    width: at.width * zoom.scale,
-    height: at.height * zoom.scale,
-  }
-
-  0.0 <= shown.x <= 1.0 - shown.width
-    and 0.0 <= shown.y <= 1.0 - shown.height
-    and not shown.overlaps(share_of("#garden", ".zoomable-buttons"))
-}
-
-// Brings a plant as near to the middle of the frame as it can come while the drawing still fills
-// the frame. Zoomable draws whatever Zoom it's given, so it wouldn't stop at the edge for us.
-fn turned_to(spot: Spot, scale: F64) -> Zoom {
-  at = place_of(spot)
-  (x, y) = (at.x + at.width / 2.0, at.y + at.height / 2.0)
-  margin = 0.5 / scale
-  Zoom.new(scale: scale, x: x.clamp(margin, 1.0 - margin), y: y.clamp(margin, 1.0 - margin))
 }
 
 view Lawn(game: session, edit zoom: Zoom) {
