@@ -29,7 +29,7 @@ pub helper framing(game: session, zoom: Zoom, on.slide: Zoom) {
     _ = await Window.next_frame()
     if @plant_notes == before { return }
     spot = game.selected
-    if @is_zoomed and not is_framed(spot, zoom) { await on.slide(centered_on(spot, zoom.scale)) }
+    if @is_zoomed and not is_framed(spot, zoom) { _ = on.slide(centered_on(spot, zoom.scale)) }
     if key is "Enter" | " " { return }
     Window.scroll_into_view(if @is_zoomed { "garden" } else { plant_id(spot) })
   }

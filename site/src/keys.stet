@@ -17,6 +17,10 @@ pub type Action =
 // Whether it goes on while its key is held down. A choice mustn't, since a second one rubs it out.
 pub fn Action.repeats(self) -> Bool { self is :move(_) | :undo | :redo }
 
+// The arrows and digits play whatever has the focus, which never hears them. The other keys are
+// heard there too, and don't play from a toast.
+pub fn Action.plays_anywhere(self) -> Bool { self is :move(_) | :choose(_, _) }
+
 // The notes, in the order of their buttons and keys. The three whole pairs come first.
 pub const choices = [Note.both_strong, :one_of_each, :both_weak, :one_strong, :one_weak]
 

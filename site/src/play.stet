@@ -1,72 +1,25 @@
 // The screen for one bed: its drawing, and the controls beside it.
-import browser
 import icons { Icon }
-import page
 import extra/zoomable { Zoom, Zoomable }
-import widgets/shortcuts
-import ./bed { Way }
 import ./bed_view { BedView }
 import ./cards { Blooms, CountsThrough, HintCard, Problem, Solved, TrialCard, show_first_line }
 import ./chooser { Onward }
 import ./framing { framing }
 import ./help { Primer }
-import ./keys { Action }
+import ./keyboard { keyboard }
 import ./levels { BedName }
 import ./picker { Picker }
 import ./progress
 import ./session { session }
 
-// `children` goes along the top. It's drawn here so that the keys work wherever the focus is.
+// `children` goes along the top.
 pub view Play(name: BedName, children: view()) {
   live game = session(name)
-  var listener = shortcuts.Listener()
   var zoom = Zoom.new()
   live frame = framing(@game, @zoom, on.slide: @zoom = value)
+  live keys = keyboard(@game, @frame)
 
-  fn move(way: Way) {
-    @game.move(way)
-    @frame.follow_move()
-  }
-
-  fn act(action: Action, is_repeat: Bool) {
-    if is_repeat and not action.repeats() { return }
-    match action {
-      :move(way) => move(way)
-      :choose(gene, note) => @game.choose(gene, note)
-      :rub_out => @game.rub_out()
-      :hint => @game.ask_for_hint()
-      :close_hint => @game.dismiss_hint()
-      :what_if => @game.toggle_what_if()
-      :undo => @game.go_back()
-      :redo => @game.go_forward()
-    }
-  }
-
-  fn press(key: KeyEvent) {
-    if @listener.press(key, keys.commands()) is some(action) { act(action, key.repeat) }
-  }
-
-  // The garden's frame would take the arrows and 0 for itself, and a toast is outside this view. So
-  // the arrows and digits are caught on their way down to whatever has the focus.
-  fn catch_key(event: KeyboardEvent) {
-    // When nothing has the focus, Stet sends the page a copy of the key, which may have come first.
-    if event.default_prevented or page.exists("dialog[open]") { return }
-    @frame.follow_key(event.key)
-    action = @listener.press(key_of(event), keys.commands()) else return
-    if action is not :move(_) | :choose(_, _) { return }
-    event.prevent_default()
-    event.stop_propagation()
-    act(action, event.repeat)
-  }
-
-  fn listen() {
-    document.on_keydown(event => catch_key(event), capture: true)
-
-    // Space presses a button as it's let go.
-    document.on_keyup(event => if event.key == " " { @frame.follow_key(event.key) })
-  }
-
-  <div class="page" on.mount={listen()} on.keydown={press(event)}>
+  <div class="page" on.mount={@keys.listen()}>
     children()
     <main>
       <Lawn game={@game} zoom={edit @zoom}/>
@@ -82,17 +35,6 @@ pub view Play(name: BedName, children: view()) {
       </aside>
     </main>
   </div>
-}
-
-fn key_of(event: KeyboardEvent) -> KeyEvent {
-  KeyEvent {
-    key: event.key,
-    code: event.code,
-    shift: event.shift_key,
-    ctrl: event.ctrl_key,
-    alt: event.alt_key,
-    meta: event.meta_key,
-  }
 }
 
 view Lawn(game: session, edit zoom: Zoom) {

@@ -167,3 +167,24 @@ test "keys don't reach the bed while the chooser is open" {
   tab.press("2")
   expect pairs_of(tab, "A2") == "Pp ??"
 }
+
+test "while a toast has the focus, a digit plays and the other keys don't" {
+  // The link names no bed, so there's a toast.
+  tab = open_tab("/?bed=moon-1")
+  tab.focus("Dismiss")
+  for key in ["1", "backspace", "ctrl+z", "h", "w"] { tab.press(key) }
+  expect pairs_of(tab, "A1") == "PP tt" and tab.count(css(".hint")) == 0 and not is_supposing(tab)
+}
+
+test "Escape hides a tooltip first, and only then closes the hint" {
+  set_time_limit(120s)
+  tab = open_tab(window_1)
+  tab.click("Hint")
+  tab.hover("Next bed")
+  wait(1s)
+  expect tab.is_visible(role(:tooltip))
+  tab.press("escape")
+  expect not tab.is_visible(role(:tooltip)) and tab.count(css(".hint")) == 1
+  tab.press("escape")
+  expect tab.count(css(".hint")) == 0
+}
