@@ -18,6 +18,14 @@
   ~ :global(*), ~ :global(* *) { scroll-margin-top: 2.25rem; }
 }
 
+.tools { display: flex; flex-wrap: wrap; gap: 0.25rem; }
+.tools > :not(.icon) { flex: 1 0 auto; padding-inline: 0.4rem; }
+
+#what-if[aria-pressed="true"] {
+  background: var(--chosen);
+  box-shadow: inset 0 0 0 2px var(--chosen-edge);
+}
+
 .counts {
   container-type: inline-size;
   display: grid;
@@ -65,6 +73,13 @@
 .first-line { position: absolute; top: 0; width: 1px; height: 1lh; scroll-margin-top: 0.6rem; }
 .trial .first-line { scroll-margin-top: 2rem; }
 .notice p { margin: 0; }
+
+.reminder {
+  margin-top: auto;
+  padding-top: 1rem;
+  border-top: 1px solid var(--border);
+  color: var(--muted-foreground);
+}
 
 /*
  * Where there's little room, a hint goes next to the bed that it's about. A trial needs the

@@ -1,8 +1,11 @@
-// The cards beside the bed that say how the player is getting on.
+// The tools beside the bed, and the cards that say how the player is getting on.
+import icons { Icon }
 import ./bed
 import ./board { Board }
 import ./explain
+import ./help { Primer }
 import ./hints { Hint }
+import ./progress
 import ./prose { Prose }
 import ./session { session }
 import ./tag { TagIcon }
@@ -22,8 +25,87 @@ pub view Blooms(board: Board) {
   </div>
 }
 
+pub view Tools(game: session) {
+  <div class="tools">
+    <button id="hint" disabled={game.is_solved or game.is_in_pencil} on.click={game.ask_for_hint()}>
+      <Icon name={icons.lightbulb}/>"Hint"
+    </button>
+    <button
+      id="what-if"
+      aria-pressed={game.is_supposing}
+      disabled={not game.can_try}
+      on.click={game.toggle_what_if()}
+    >
+      "What if?"
+    </button>
+    <button
+      class="ghost icon"
+      aria-label="Undo"
+      data-tip="Undo"
+      disabled={not game.can_undo}
+      on.click={game.go_back()}
+    >
+      <Icon name={icons.undo_2}/>
+    </button>
+    <button
+      class="ghost icon"
+      aria-label="Redo"
+      data-tip="Redo"
+      disabled={not game.can_redo}
+      on.click={game.go_forward()}
+    >
+      <Icon name={icons.redo_2}/>
+    </button>
+    <button class="ghost" disabled={not game.can_start_over} on.click={game.start_over()}>
+      "Start over"
+    </button>
+  </div>
+}
+
+// What goes below the tools until the bed is solved. When a card goes, the focus returns to the tool
+// that opened it.
+pub view Advice(game: session) {
+  if game.trial is some(trial) {
+    <TrialCard
+      trial={trial}
+      hint_words={game.hint_words}
+      on.end={
+        game.end_trial(value)
+        Window.focus("what-if")
+        Window.scroll_into_view("picker")
+      }
+    />
+  } else if game.is_supposing {
+    <p class="muted" role="status">"Choose the note to suppose, or press “What if?” to cancel."</p>
+  }
+  if game.hint is some(hint) {
+    <HintCard
+      hint={hint}
+      board={game.board}
+      on.follow={
+        game.follow_hint()
+        Window.focus("hint")
+      }
+      on.show={
+        game.show_hint()
+        Window.scroll_into_view("trial")
+        Window.focus("rule-out")
+        show_first_line()
+      }
+      on.dismiss={
+        game.dismiss_hint()
+        Window.focus("hint")
+      }
+    />
+  } else {
+    <Problem board={game.board}/>
+  }
+  <CountsThrough game={game}/>
+  if progress.solved.is_empty() { <div class="reminder"><Primer/></div> }
+}
+
 // The counts that take in the selected plant. The list takes the focus from a button that has gone.
-pub view CountsThrough(game: session) {
+view CountsThrough(game: session) {
   live board = game.board
 
   <ul class="counts" aria-label="Counts through this plant" tabindex="-1">
@@ -47,7 +129,7 @@ pub view CountsThrough(game: session) {
   </ul>
 }
 
-pub view Problem(board: Board) {
+view Problem(board: Board) {
   if board.broken_rules().first() is some(rule) {
     <p class="notice problem" role="alert">
       <Prose text={explain.problem(rule, board.notes, board.rows())}/>
@@ -56,13 +138,13 @@ pub view Problem(board: Board) {
 }
 
 // Scrolls back to the start of a card's words, after the focus has gone to a button at their end.
-pub fn show_first_line() { Window.scroll_into_view("first-line") }
+fn show_first_line() { Window.scroll_into_view("first-line") }
 
 // The words themselves won't do as a mark, since they may be taller than their panel.
 view FirstLine() { <span id="first-line" class="first-line"></span> }
 
 // A hint first says where to look, and gives the reasoning only when it's asked to.
-pub view HintCard(hint: Hint, board: Board, on.follow, on.show, on.dismiss) {
+view HintCard(hint: Hint, board: Board, on.follow, on.show, on.dismiss) {
   var is_explained = false
 
   task open_at_the_start {
@@ -96,7 +178,7 @@ pub view HintCard(hint: Hint, board: Board, on.follow, on.show, on.dismiss) {
   </section>
 }
 
-pub view TrialCard(trial: Trial, hint_words: [Text], on.end: Ending) {
+view TrialCard(trial: Trial, hint_words: [Text], on.end: Ending) {
   <section id="trial" class="notice trial" aria-label="Trial in pencil">
     <h3 aria-live="polite"><Prose text={explain.what_if(trial.supposed)}/></h3>
     if not hint_words.is_empty() {

@@ -27,21 +27,6 @@ aside > :global(.picker) { margin-inline-end: calc(100% - var(--choices)); }
 
 .ground { width: 100cqw; height: 100cqh; }
 
-.tools { display: flex; flex-wrap: wrap; gap: 0.25rem; }
-.tools > :not(.icon) { flex: 1 0 auto; padding-inline: 0.4rem; }
-
-#what-if[aria-pressed="true"] {
-  background: var(--chosen);
-  box-shadow: inset 0 0 0 2px var(--chosen-edge);
-}
-
-.reminder {
-  margin-top: auto;
-  padding-top: 1rem;
-  border-top: 1px solid var(--border);
-  color: var(--muted-foreground);
-}
-
 /* In a tall, narrow window the bed stays in sight, and the controls scroll beneath it. */
 @media (max-width: 56rem) and (orientation: portrait) {
   main { grid-template: auto minmax(3.5rem, 1fr) / minmax(0, 1fr); }

@@ -1,15 +1,12 @@
 // The screen for one bed: its drawing, and the controls beside it.
-import icons { Icon }
 import extra/zoomable { Zoom, Zoomable }
 import ./bed_view { BedView }
-import ./cards { Blooms, CountsThrough, HintCard, Problem, Solved, TrialCard, show_first_line }
+import ./cards { Advice, Blooms, Solved, Tools }
 import ./chooser { Onward }
 import ./framing { framing }
-import ./help { Primer }
 import ./keyboard { keyboard }
 import ./levels { BedName }
 import ./picker { Picker }
-import ./progress
 import ./session { session }
 
 // `children` goes along the top.
@@ -56,81 +53,4 @@ view Lawn(game: session, edit zoom: Zoom) {
       </div>
     </Zoomable>
   </div>
-}
-
-view Tools(game: session) {
-  <div class="tools">
-    <button id="hint" disabled={game.is_solved or game.is_in_pencil} on.click={game.ask_for_hint()}>
-      <Icon name={icons.lightbulb}/>"Hint"
-    </button>
-    <button
-      id="what-if"
-      aria-pressed={game.is_supposing}
-      disabled={not game.can_try}
-      on.click={game.toggle_what_if()}
-    >
-      "What if?"
-    </button>
-    <button
-      class="ghost icon"
-      aria-label="Undo"
-      data-tip="Undo"
-      disabled={not game.can_undo}
-      on.click={game.go_back()}
-    >
-      <Icon name={icons.undo_2}/>
-    </button>
-    <button
-      class="ghost icon"
-      aria-label="Redo"
-      data-tip="Redo"
-      disabled={not game.can_redo}
-      on.click={game.go_forward()}
-    >
-      <Icon name={icons.redo_2}/>
-    </button>
-    <button class="ghost" disabled={not game.can_start_over} on.click={game.start_over()}>
-      "Start over"
-    </button>
-  </div>
-}
-
-view Advice(game: session) {
-  if game.trial is some(trial) {
-    <TrialCard
-      trial={trial}
-      hint_words={game.hint_words}
-      on.end={
-        game.end_trial(value)
-        Window.focus("what-if")
-        Window.scroll_into_view("picker")
-      }
-    />
-  } else if game.is_supposing {
-    <p class="muted" role="status">"Choose the note to suppose, or press “What if?” to cancel."</p>
-  }
-  if game.hint is some(hint) {
-    <HintCard
-      hint={hint}
-      board={game.board}
-      on.follow={
-        game.follow_hint()
-        Window.focus("hint")
-      }
-      on.show={
-        game.show_hint()
-        Window.scroll_into_view("trial")
-        Window.focus("rule-out")
-        show_first_line()
-      }
-      on.dismiss={
-        game.dismiss_hint()
-        Window.focus("hint")
-      }
-    />
-  } else {
-    <Problem board={game.board}/>
-  }
-  <CountsThrough game={game}/>
-  if progress.solved.is_empty() { <div class="reminder"><Primer/></div> }
 }
