@@ -1,5 +1,5 @@
 /* The alarm shares the count's line, so that nothing below it moves. */
-.standing { display: grid; align-items: baseline; }
+.status-line { display: grid; align-items: baseline; }
 .blooms, .alarm { grid-area: 1 / 1; }
 .blooms span { justify-self: start; }
 .alarm { justify-self: end; color: light-dark(#b02a14, #ff9c85); line-height: 1; }
@@ -8,7 +8,7 @@
  * It stays in sight as the controls scroll, and they stop short of it. The words of "Show me" tell
  * of the broken rule themselves, and need the room.
  */
-.standing.broken:not(:has(~ .trial .words)) {
+.status-line.broken:not(:has(~ .trial .words)) {
   position: sticky;
   top: 0;
   z-index: 1;
@@ -81,19 +81,13 @@
   color: var(--muted-foreground);
 }
 
-/*
- * Where there's little room, a hint goes next to the bed that it's about. A trial needs the
- * choices, so it goes just below them.
- */
 @media (max-width: 56rem) {
-  .hint { order: -2; }
-  .standing, .trial { order: -1; }
   .notice { padding: 0.5rem 0.75rem; }
   .trial { gap: 0.25rem; padding-block: 0.35rem; font-size: 0.9rem; line-height: 1.3; }
   .trial h3 { font-size: 1rem; }
   .trial .words { display: block; }
   .trial .words p { display: inline; margin-inline-end: 0.3em; }
-  .standing, .blooms { display: flex; align-items: center; gap: 0.75rem; white-space: nowrap; }
+  .status-line, .blooms { display: flex; align-items: center; gap: 0.75rem; white-space: nowrap; }
   .blooms { flex: 1; min-width: 0; }
   .blooms progress { min-width: 0; }
 }

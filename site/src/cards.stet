@@ -12,11 +12,12 @@ import ./tag { TagIcon }
 import ./trial { Ending, Trial }
 import ./wording
 
-pub view Blooms(board: Board) {
+// The count of blooms, and the warning that a rule is broken.
+pub view StatusLine(board: Board) {
   live plants = bed.spots(board.rows()).size
   live is_broken = not board.broken_rules().is_empty()
 
-  <div class="standing" class.broken={@is_broken}>
+  <div class="status-line" class.broken={@is_broken}>
     <label class="blooms">
       <span>"{board.blooms()} of {@plants} in bloom"</span>
       <progress max={@plants} value={board.blooms()}></progress>
@@ -137,15 +138,26 @@ view Problem(board: Board) {
   }
 }
 
+// A card's paragraphs, with a mark to scroll to on their first line. The words themselves won't do
+// as that mark, since they may be taller than their panel.
+view Words(paragraphs: [Text], ...div) {
+  <div class="words" ...>
+    <span id="first-line" class="first-line"></span>
+    for i, paragraph in paragraphs key i { <p><Prose text={paragraph}/></p> }
+  </div>
+}
+
 // Scrolls back to the start of a card's words, after the focus has gone to a button at their end.
 fn show_first_line() { Window.scroll_into_view("first-line") }
-
-// The words themselves won't do as a mark, since they may be taller than their panel.
-view FirstLine() { <span id="first-line" class="first-line"></span> }
 
 // A hint first says where to look, and gives the reasoning only when it's asked to.
 view HintCard(hint: Hint, board: Board, on.follow, on.show, on.dismiss) {
   var is_explained = false
+  live paragraphs: List<Text> = if @is_explained and hint is :deduction(deduction) {
+    explain.argument(deduction, board.notes, board.rows())
+  } else {
+    [explain.nudge(hint, board.rows())]
+  }
 
   task open_at_the_start {
     restart on @is_explained
@@ -154,16 +166,7 @@ view HintCard(hint: Hint, board: Board, on.follow, on.show, on.dismiss) {
   }
 
   <section class="notice hint" aria-label="Hint">
-    <div class="words" role="status">
-      <FirstLine/>
-      if @is_explained and hint is :deduction(deduction) {
-        for i, paragraph in explain.argument(deduction, board.notes, board.rows()) key i {
-          <p><Prose text={paragraph}/></p>
-        }
-      } else {
-        <p><Prose text={explain.nudge(hint, board.rows())}/></p>
-      }
-    </div>
+    <Words role="status" paragraphs={@paragraphs}/>
     <div class="row">
       if hint is :mistake(_) {
         <button autofocus on.click={on.follow()}>"Rub it out"</button>
@@ -181,12 +184,7 @@ view HintCard(hint: Hint, board: Board, on.follow, on.show, on.dismiss) {
 view TrialCard(trial: Trial, hint_words: [Text], on.end: Ending) {
   <section id="trial" class="notice trial" aria-label="Trial in pencil">
     <h3 aria-live="polite"><Prose text={explain.what_if(trial.supposed)}/></h3>
-    if not hint_words.is_empty() {
-      <div class="words">
-        <FirstLine/>
-        for i, paragraph in hint_words key i { <p><Prose text={paragraph}/></p> }
-      </div>
-    }
+    if not hint_words.is_empty() { <Words paragraphs={hint_words}/> }
     <div class="row">
       <button on.click={on.end(:drop)}>"Drop it"</button>
       <button on.click={on.end(:keep)}>"Keep it"</button>

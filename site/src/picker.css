@@ -39,7 +39,7 @@ kbd {
 }
 
 @media (max-width: 56rem) {
-  .picker { order: -1; gap: 0.35rem; }
+  .picker { gap: 0.35rem; }
   h2 { font-size: 1.1rem; }
   h3 { font-size: 0.9rem; }
 

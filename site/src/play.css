@@ -14,7 +14,16 @@ aside {
 /* A message can bring a scrollbar. That goes in the padding, so that the choices don't move. */
 aside > :global(.picker) { margin-inline-end: calc(100% - var(--choices)); }
 
+/*
+ * Where there's little room, the controls come in this order, and then the tools and the rest. A
+ * hint goes next to the bed that it's about. A trial needs the choices, so it goes just below them.
+ */
 @media (max-width: 56rem) {
+  aside > :global(.hint) { order: -4; }
+  aside > :global(.status-line) { order: -3; }
+  aside > :global(.picker) { order: -2; }
+  aside > :global(.trial) { order: -1; }
+
   aside { scrollbar-width: thin; }
 }
 

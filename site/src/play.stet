@@ -1,7 +1,7 @@
 // The screen for one bed: its drawing, and the controls beside it.
 import extra/zoomable { Zoom, Zoomable }
 import ./bed_view { BedView }
-import ./cards { Advice, Blooms, Solved, Tools }
+import ./cards { Advice, Solved, StatusLine, Tools }
 import ./chooser { Onward }
 import ./framing { framing }
 import ./keyboard { keyboard }
@@ -21,7 +21,7 @@ pub view Play(name: BedName, children: view()) {
     <main>
       <Lawn game={@game} zoom={edit @zoom}/>
       <aside>
-        <Blooms board={@game.board}/>
+        <StatusLine board={@game.board}/>
         if @game.is_solved {
           <Solved board={@game.board}><Onward name={name}/></Solved>
         } else {

@@ -147,7 +147,7 @@ fn shows_first_line(tab: BrowserTab, width: Int, height: Int) -> Bool {
   line = BoundingBox { ..tab.bounding_box(css(".words p:first-of-type")), height: 18.0 }
   is_within(line, tab.bounding_box(css("aside")))
     and is_within(line, window_of(width, height))
-    and not line.overlaps(tab.bounding_box(css(".standing")))
+    and not line.overlaps(tab.bounding_box(css(".status-line")))
 }
 
 test "on a short phone, an explanation opens at its first line, and its button is a scroll down" {
