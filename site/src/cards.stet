@@ -115,7 +115,7 @@ view CountsThrough(game: session) {
         <TagIcon count={tally.count} standing={@board.standing(tally)}/>
         <div>
           <span>{wording.capitalized(wording.line_name(tally.count.line, @board.rows()))}</span>
-          <small>{explain.progress(tally, @board.notes)}</small>
+          <small>{wording.found_so_far(tally, @board.notes)}</small>
         </div>
         if game.can_fill(tally) {
           <button
@@ -194,7 +194,7 @@ view TrialCard(trial: Trial, hint_words: [Text], on.end: Ending) {
     </div>
     // A hint's words have the verdict already.
     if hint_words.is_empty() {
-      <p class="verdict" role="status"><Prose text={explain.verdict(trial)}/></p>
+      <p class="verdict" role="status"><Prose text={wording.verdict(trial)}/></p>
     }
   </section>
 }

@@ -5,7 +5,6 @@ import ./hints { Hint }
 import ./notes { Note, Notes }
 import ./rules { Cross, Finding, Rule, Tally }
 import ./solver { Deduction, Step, with_findings }
-import ./trial { Trial }
 import ./wording { holds, line_name, plant_name }
 
 // Says where to look, without giving anything away.
@@ -126,26 +125,6 @@ fn tally_problem(tally: Tally, notes: Notes) -> Text {
     room = tally.count.weak + tally.spare_strong(notes)
     if room == 0 { "its plants have room for none" } else { "its plants have room for only {room}" }
   }
-}
-
-// Says whether a trial's supposition can be ruled out, and if not, why not.
-pub fn verdict(trial: Trial) -> Text {
-  so_far = match trial.verdict() {
-    :unbroken => "No rule is broken so far."
-    :unforced(site) =>
-      "A rule is broken, but the pencil on {name(site)}'s {site.gene.name} isn't forced."
-    :refuted => "That breaks a rule, with no guessing."
-  }
-
-  if trial.opposite() is not none { return so_far }
-  gene = trial.supposed.site.gene
-  others = "{Note.both_strong.spelled(gene)} or {Note.both_weak.spelled(gene)}"
-  "{so_far} No note says “{others}”, so {trial.supposed.note.spelled(gene)} can't be ruled out."
-}
-
-// How far a count has got, such as "1 of 3 found".
-pub fn progress(tally: Tally, notes: Notes) -> Text {
-  "{tally.written_weak(notes)} of {tally.count.weak} found"
 }
 
 fn statuses(findings: [Finding]) -> Text {

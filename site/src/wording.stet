@@ -1,9 +1,12 @@
-// How the page names plants, lines and counts.
+// How the page words plants, lines, counts and a trial's verdict. Reasons are in explain.stet.
 import ./bed { Line, Site, Spot }
 import ./board { Board }
 import ./clues { Count, Counted }
 import ./genes { Gene }
+import ./notes { Note, Notes }
+import ./rules { Tally }
 import ./speech { pair_in_words }
+import ./trial { Trial }
 
 // Rows have letters and places have numbers, so the first founder is A1.
 pub fn plant_name(spot: Spot) -> Text { "{row_letter(spot.row)}{spot.place + 1}" }
@@ -28,6 +31,11 @@ pub fn holds(count: Count, rows: bed.Rows) -> Text {
   capitalized("{line_name(count.line, rows)} holds {weak_copies(count.weak, count.counted)}")
 }
 
+// How far a count has got, such as "1 of 3 found".
+pub fn found_so_far(tally: Tally, notes: Notes) -> Text {
+  "{tally.written_weak(notes)} of {tally.count.weak} found"
+}
+
 // What the player was shown of a plant.
 pub fn sighting(board: Board, spot: Spot) -> Text {
   flower = board.puzzle.clues.flower_at(spot) else return "not seen in flower"
@@ -47,6 +55,21 @@ pub fn plant_label(board: Board, ink: Board, spot: Spot) -> Text {
   })
 
   "{plant_name(spot)}, {sighting(board, spot)}, {pairs.join(", ")}, {board.growth(spot).name}"
+}
+
+// Says whether a trial's supposition can be ruled out, and if not, why not.
+pub fn verdict(trial: Trial) -> Text {
+  so_far = match trial.verdict() {
+    :unbroken => "No rule is broken so far."
+    :unforced(site) =>
+      "A rule is broken, but the pencil on {plant_name(site.spot)}'s {site.gene.name} isn't forced."
+    :refuted => "That breaks a rule, with no guessing."
+  }
+
+  if trial.opposite() is not none { return so_far }
+  gene = trial.supposed.site.gene
+  others = "{Note.both_strong.spelled(gene)} or {Note.both_weak.spelled(gene)}"
+  "{so_far} No note says “{others}”, so {trial.supposed.note.spelled(gene)} can't be ruled out."
 }
 
 pub fn capitalized(text: Str) -> Text {
