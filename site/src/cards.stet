@@ -63,8 +63,8 @@ pub view Tools(game: session) {
   </div>
 }
 
-// What goes below the tools until the bed is solved. When a card goes, the focus returns to the tool
-// that opened it.
+// What goes below the tools until the bed is solved. When a card goes, the focus returns to the
+// tool that opened it.
 pub view Advice(game: session) {
   if game.trial is some(trial) {
     <TrialCard

@@ -1,9 +1,7 @@
 // The state of play in one bed.
-import json { Json }
 import storage
 import extra/undo
 import ./bed { Site, Spot, Way }
-import ./board { Board }
 import ./explain
 import ./filling { filled, rest_of }
 import ./genes { Gene }
@@ -12,27 +10,9 @@ import ./levels { BedName }
 import ./notes { Note }
 import ./progress
 import ./rules { Finding, Tally }
+import ./saved_bed { SavedBed }
 import ./setter
 import ./trial { Ending, Trial, can_begin, can_suppose }
-
-// `written` is the ink.
-data SavedBed { written: List<Finding> = [], trial: SavedTrial? = none }
-SavedBed is Json
-
-// `hint_words` are those of the hint that opened the trial, for as long as it's unchanged.
-data SavedTrial { supposed: Finding, penciled: List<Finding> = [], hint_words: List<Text> = [] }
-SavedTrial is Json
-
-fn SavedBed.of_trial(trial: Trial, hint_words: List<Text> = []) -> SavedBed {
-  saved = SavedTrial { supposed: trial.supposed, penciled: trial.penciled(), hint_words }
-  SavedBed { written: trial.ink.written(), trial: saved }
-}
-
-// A trial that couldn't have begun on this ink is left out.
-fn SavedBed.trial_on(self, ink: Board) -> Trial? {
-  saved = try @trial
-  Trial.begin(ink, saved.supposed)?.after_penciling(saved.penciled)
-}
 
 pub helper session(name: BedName) {
   live puzzle = setter.set(name)
@@ -41,7 +21,7 @@ pub helper session(name: BedName) {
   // After another tab has written in this bed, an undo here would wipe out its work.
   live saved = storage.slot("bed/{name.slug()}", SavedBed {}, on.outside_change: forget_the_past())
 
-  pub live ink = Board(@puzzle, written: @saved.value.written)
+  pub live ink = @saved.value.ink_on(@puzzle)
   pub live trial = @saved.value.trial_on(@ink)
   pub live hint_words = @saved.value.trial?.hint_words else []
 
@@ -53,7 +33,7 @@ pub helper session(name: BedName) {
   live state = if @trial is some(trial) {
     SavedBed.of_trial(trial, hint_words: @hint_words)
   } else {
-    SavedBed { written: @ink.written() }
+    SavedBed.of_ink(@ink)
   }
 
   pub var selected = Spot { row: 0, place: 0 }
@@ -110,7 +90,7 @@ pub helper session(name: BedName) {
 
   pub fn fill_rest(tally: Tally) {
     if not catch_up_to_write() or @is_in_pencil { return }
-    if filled(@ink, tally) is some(after) { change_to(SavedBed { written: after.written() }) }
+    if filled(@ink, tally) is some(after) { change_to(SavedBed.of_ink(after)) }
   }
 
   pub fn toggle_what_if() {
@@ -123,9 +103,7 @@ pub helper session(name: BedName) {
   pub fn end_trial(ending: Ending) {
     seen = copy @state
     catch_up()
-    if @state == seen and @trial?.ended(ending) is some(after) {
-      change_to(SavedBed { written: after.written() })
-    }
+    if @state == seen and @trial?.ended(ending) is some(after) { change_to(SavedBed.of_ink(after)) }
   }
 
   pub fn start_over() {
@@ -175,7 +153,7 @@ pub helper session(name: BedName) {
       after = trial.after_penciling(entries)
       if after.board.notes != trial.board.notes { change_to(SavedBed.of_trial(after)) }
     } else if not @is_solved {
-      change_to(SavedBed { written: @ink.after_writing(entries).written() })
+      change_to(SavedBed.of_ink(@ink.after_writing(entries)))
     }
   }
 

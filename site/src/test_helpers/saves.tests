@@ -1,5 +1,5 @@
 // Reads and writes what the browser keeps of a bed. The JSON is spelled out here, and mustn't come
-// from the game's own types, or a change that lost people's notes would change the tests too.
+// from saved_bed.stet, or a change that lost people's notes would change the tests too.
 import test_tabs { BrowserTab }
 import ./shown { row_and_place }
 
