@@ -14,11 +14,13 @@ import ./saved_bed { SavedBed }
 import ./setter
 import ./trial { Ending, Trial, can_begin, can_suppose }
 
+// What another tab has done to the bed since this one last showed it. With `ended_pencil`, a note
+// that was meant for pencil would now go in ink.
+type News = nothing | changed | ended_pencil
+
 pub helper session(name: BedName) {
   live puzzle = setter.set(name)
   var history = undo.History<SavedBed>.new()
-
-  // After another tab has written in this bed, an undo here would wipe out its work.
   live saved = storage.slot("bed/{name.slug()}", SavedBed {}, on.outside_change: forget_the_past())
 
   pub live ink = @saved.value.ink_on(@puzzle)
@@ -68,8 +70,11 @@ pub helper session(name: BedName) {
   // Choosing the note that's already there rubs it out.
   pub fn choose(gene: Gene, note: Note) {
     site = Site { spot: @selected, gene }
+
+    // This goes by what the player saw. If another tab has just written the same note, they still
+    // mean to write it, and not to rub it out.
     is_there = @board.notes.at(site) == note
-    if not catch_up_to_write() { return }
+    if catch_up() == :ended_pencil { return }
     if not @is_supposing {
       write([Finding { site, note: if is_there { beneath(site) } else { note } }])
     } else if Trial.begin(@ink, Finding { site, note }) is some(begun) {
@@ -78,7 +83,7 @@ pub helper session(name: BedName) {
   }
 
   pub fn rub_out() {
-    if @is_supposing or not catch_up_to_write() { return }
+    if @is_supposing or catch_up() == :ended_pencil { return }
     sites = bed.sites_at([@selected], Gene.all)
     write(sites.map(site => Finding { site, note: beneath(site) }))
   }
@@ -89,7 +94,8 @@ pub helper session(name: BedName) {
   }
 
   pub fn fill_rest(tally: Tally) {
-    if not catch_up_to_write() or @is_in_pencil { return }
+    _ = catch_up()
+    if @is_in_pencil { return }
     if filled(@ink, tally) is some(after) { change_to(SavedBed.of_ink(after)) }
   }
 
@@ -101,24 +107,23 @@ pub helper session(name: BedName) {
 
   // It does nothing if another tab has just changed the trial, since the player hasn't seen that.
   pub fn end_trial(ending: Ending) {
-    seen = copy @state
-    catch_up()
-    if @state == seen and @trial?.ended(ending) is some(after) { change_to(SavedBed.of_ink(after)) }
+    if catch_up() != :nothing { return }
+    if @trial?.ended(ending) is some(after) { change_to(SavedBed.of_ink(after)) }
   }
 
   pub fn start_over() {
-    catch_up()
+    _ = catch_up()
     change_to(SavedBed {})
   }
 
   pub fn go_back() {
-    catch_up()
+    _ = catch_up()
     var step = @state
     if @history.undo(edit step) { keep(step) }
   }
 
   pub fn go_forward() {
-    catch_up()
+    _ = catch_up()
     var step = @state
     if @history.redo(edit step) { keep(step) }
   }
@@ -130,12 +135,12 @@ pub helper session(name: BedName) {
   pub fn dismiss_hint() { @hint = none }
 
   pub fn follow_hint() {
-    catch_up()
+    _ = catch_up()
     if @hint is some(hint) { write(hint.remedy(@ink)) }
   }
 
   pub fn show_hint() {
-    catch_up()
+    _ = catch_up()
     if @hint is some(hint)
         and hint is :deduction(deduction)
         and hint.as_trial(@ink) is some(shown) {
@@ -171,17 +176,16 @@ pub helper session(name: BedName) {
     if @is_solved { progress.record_solved(name) }
   }
 
-  // A save replaces all of a bed's notes, so each change first reads any that another tab has saved
-  // and the browser hasn't yet told of. Those end the history and the hint, as usual.
-  fn catch_up() { @saved.read_again() }
-
-  // Returns false if a note that was meant for pencil would now go in ink.
-  fn catch_up_to_write() -> Bool {
-    was_in_pencil = @is_in_pencil
-    catch_up()
-    @is_in_pencil or not was_in_pencil
+  // A save replaces all of a bed's notes, so each change begins here, by reading any that another
+  // tab has saved and the browser hasn't yet told of.
+  fn catch_up() -> News {
+    (seen, was_in_pencil) = (copy @state, @is_in_pencil)
+    @saved.read_again()
+    if @state == seen { return :nothing }
+    if was_in_pencil and not @is_in_pencil { :ended_pencil } else { :changed }
   }
 
+  // This runs whenever another tab's save is read. An undo here would now wipe out that tab's work.
   fn forget_the_past() {
     @history.clear()
     @hint = none
