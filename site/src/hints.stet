@@ -1,7 +1,6 @@
 // What to tell a player who's stuck.
 import ./bed { Site }
 import ./board { Board }
-import ./notes { agrees }
 import ./rules { Finding, are_true }
 import ./solver { Deduction, are_written }
 import ./trial { Trial }
@@ -20,14 +19,11 @@ pub spec fn Hint.suits(self, board: Board) -> Bool {
 
 // A mistake comes first, since nothing can safely be deduced from it.
 pub fn hint_for(board: Board) -> Hint? {
-  claim match result {
-    some(:mistake(site)) => not board.notes.at(site).allows(board.puzzle.solution().at(site))
-    some(:deduction(deduction)) => are_true(deduction.findings(), board.puzzle.solution())
-    none => agrees(board.notes, board.puzzle.solution())
-  }
-
   claim (result is none) == board.is_solved()
   claim if result is some(hint) { hint.suits(board) }
+  claim if result is some(:deduction(deduction)) {
+    are_true(deduction.findings(), board.puzzle.solution())
+  }
 
   // A "what if?" tells the player that no one clue is enough.
   claim if result is some(:deduction(:what_if(_, _, _))) {
