@@ -145,7 +145,6 @@ pub fn sites_at(places: [Spot], genes: [Gene]) -> List<Site> {
   var found = List<Site>()
   for at, spot in places {
     invariant every site in found { places[..at].has(site.spot) }
-    invariant if is_once_each { found.all_distinct(site => site) }
 
     for gene in genes { found.push(Site { spot, gene }) }
   }

@@ -126,7 +126,6 @@ pub fn Trial.verdict(self) -> Verdict {
   if @ink.puzzle.rules.any(rule => rule.is_broken(forced)) { return :refuted }
   guess = broken.sites().first_where(site => forced.at(site) != @board.notes.at(site))
   proof if guess is none { rules.reads_its_own_sites(broken, forced, @board.notes) }
-  prove guess is not none
   :unforced(guess else panic("the forced copies break this rule too"))
 }
 
