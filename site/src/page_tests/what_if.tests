@@ -4,7 +4,9 @@ import test_tabs { BrowserTab, css, open_tab, role }
 import ../keys
 import ../test_helpers/beds { window_1, window_answer }
 import ../test_helpers/saves { save_of }
-import ../test_helpers/shown { is_supposing, pairs_of, penciled, plant, pods_in, text_of, trial_heading }
+import ../test_helpers/shown {
+  is_supposing, pairs_of, penciled, plant, pods_in, text_of, trial_heading,
+}
 import ../test_helpers/steps { choose, fill, fill_all, select, suppose }
 
 with test_tabs
